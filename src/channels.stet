@@ -1,0 +1,45 @@
+// Sets of channels. They're kept as evenly stepped runs and never listed one by one, so a unit with
+// very fine steps costs no more than one with coarse steps.
+
+import ./frequency { Hz, Span }
+
+pub type Step = Hz where it > 0
+
+// The channels first, first + step, first + 2 × step and so on, as far as `limit`.
+pub data Run { first: Hz, step: Step, limit: Hz } where first <= limit
+
+pub fn Run.only(channel: Hz) -> Run { Run { first: channel, step: 1, limit: channel } }
+
+pub fn Run.has(self, frequency: Int) -> Bool {
+  @first <= frequency <= @limit and (frequency - @first) % @step == 0
+}
+
+// Returns the channels that are inside `span`, or none if there aren't any.
+fn Run.within(self, span: Span) -> Run? {
+  claim every frequency: Hz {
+    (result is some(part) and part.has(frequency)) == (@has(frequency) and span.has(frequency))
+  }
+
+  low = max(span.low, @first)
+  high = min(span.high, @limit)
+  if low > high { return none }
+  first = @first + (low - @first).ceil_div(@step) * @step
+  if first > high { return none }
+  Run { first, step: @step, limit: high }
+}
+
+// The runs are in no order, and may overlap.
+pub data Channels { runs: List<Run> }
+
+pub fn Channels.has(self, frequency: Int) -> Bool { @runs.any(run => run.has(frequency)) }
+
+pub fn Channels.is_empty(self) -> Bool { @runs.is_empty() }
+
+// Returns the channels that are inside any of `spans`.
+pub fn Channels.within(self, spans: [Span]) -> Channels {
+  claim every frequency: Hz {
+    result.has(frequency) == (@has(frequency) and spans.any(span => span.has(frequency)))
+  }
+
+  Channels { runs: @runs.flat_map(run => spans.filter_map(span => run.within(span))) }
+}
