@@ -1,0 +1,86 @@
+const valid = "permit: 863 to 865\nmic Ann: 863.1\nscene One: Ann\n"
+
+// Returns what's wrong with a fourth line that's added to a valid show.
+fn complaint(line: Str) -> Text {
+  _ = parse("{valid}{line}") catch mistake {
+    expect mistake.line == 4
+    return mistake.message
+  }
+
+  "accepted"
+}
+
+test "reads every kind of line, in any order" {
+  read = parse("""
+    # A comment
+    scene Act 1: Dawn: zoë, LEAD VOCAL  # Names ignore case.
+    scene Interval:
+
+    Mic Lead vocal: 606 to 630 step 25 kHz, 863.1
+    mic Zoë:\t863.9 MHz
+    permit TV gap: 606 to 614, 863 to 865
+    distance 2a - b: 0.2 MHz
+    """)
+
+  stepped = Run { first: 606_000_000, step: 25_000, limit: 630_000_000 }
+  expect read.mics == [
+    Mic { name: "Lead vocal", tuning: Channels { runs: [stepped, Run.only(863_100_000)] } },
+    Mic { name: "Zoë", tuning: Channels { runs: [Run.only(863_900_000)] } },
+  ]
+
+  expect read.permitted
+    == [Span { low: 606_000_000, high: 614_000_000 }, Span { low: 863_000_000, high: 865_000_000 }]
+
+  expect read.scenes
+    == [Scene { name: "Act 1: Dawn", live: [1, 0] }, Scene { name: "Interval", live: [] }]
+  expect Mix.all.map(each => read.distances.get(each) / 1000) == [350, 200, 50, 50, 50, 50, 50]
+}
+
+test "reads a file from Windows" {
+  expect parse("\u{feff}{valid.replace("\n", "\r\n")}") == parse(valid)
+}
+
+test "a decimal comma isn't taken for a list" {
+  expect complaint("mic Bo: 863,100").starts_with("write decimals with a point")
+  expect complaint("mic Bo: 863, 100") == "accepted"
+  expect parse("permit: 1 to 9\nmic 1: 2\nmic 2: 3\nscene A: 1,2").scenes[0].live == [0, 1]
+}
+
+test "refuses a bad microphone" {
+  expect complaint("mic ANN: 864") == "there's already a microphone called 'ANN'"
+  expect complaint(each("mic: 864", "mic A, B: 864", "mic A: B: 864")).contains("needs a name")
+  expect complaint("mic Bo:") == "expected the channels that 'Bo' can tune to"
+  expect complaint(each("mic Bo: 864,", "mic Bo: 0", "mic Bo: x")).contains("radio frequency")
+  expect complaint("mic Bo: 863 to 865").contains("needs a step")
+  expect complaint("mic Bo: 863 to 865 step 25").starts_with("expected a step with its unit")
+  expect complaint("mic Bo: 863 to 865 step 0 kHz") == "a step can't be 0"
+  expect complaint("mic Bo: 865 to 863 step 1 MHz") == "the range '865 to 863' runs backward"
+  expect complaint("mic Bo: 862 to 870 step 4 MHz") == "'Bo' has no permitted channel"
+}
+
+test "refuses a bad scene" {
+  expect complaint("scene Two: Anne") == "no microphone is called 'Anne'"
+  expect complaint("scene Two: Ann, ann") == "'ann' is in this scene twice"
+  expect complaint("scene one: Ann") == "there's already a scene called 'one'"
+  expect complaint("scene: Ann") == "a scene needs a name"
+}
+
+test "refuses any other bad line" {
+  expect complaint("permit 863 to 865").starts_with("expected a colon")
+  expect complaint(each("permit:", "permit: 863")).starts_with("expected a range")
+  expect complaint("mike Bo: 864").starts_with("expected permit, mic, scene or distance")
+  expect complaint("mic \u{1b}[2J: 864") == "it has a control character"
+  expect complaint("distance 4a: 1 kHz").starts_with("expected one of direct, 2a-b, a+b-c")
+  expect complaint("distance direct: 350").starts_with("expected a distance with its unit")
+  expect complaint("distance direct:").starts_with("expected one distance")
+  expect parse("{valid}distance 2a: 1 kHz\ndistance 2a: 2 kHz") fails Mistake { line: 5, .. }
+}
+
+test "a show needs a permit, a microphone and a scene" {
+  text = each("", "mic A: 1\nscene S: A", "permit: 1 to 2\nscene S:", "permit: 1 to 2\nmic A: 1")
+  expect parse(text) fails Mistake { line: none, .. }
+}
+
+test "any line is either read or refused" (line: Text) {
+  _ = parse(valid + each("", "mic Bo: ", "permit: ", "distance 2a: ") + line) catch _ { return }
+}
