@@ -1,0 +1,262 @@
+// Finds the clashes in a plan by trying every combination. This module alone decides what's clean,
+// and uses none of the search's algebra.
+
+import ./frequency { Hz }
+import ./mix { Distances, Mix }
+import ./show { MicId }
+
+// The signal that the sources a, b and c make, set against one more microphone, the victim. A mix
+// with fewer than three sources repeats its last one.
+pub data Combination { mix: Mix, a: MicId, b: MicId, c: MicId, victim: MicId }
+
+pub fn Combination.involves(self, mic: MicId) -> Bool {
+  @a == mic or @b == mic or @c == mic or @victim == mic
+}
+
+// The weighted sum of the sources, which may be negative.
+pub fn Combination.sum(self, settings: [Hz]) -> Int {
+  @mix.a * settings[@a] + @mix.b * settings[@b] + @mix.c * settings[@c]
+}
+
+pub fn Combination.gap(self, settings: [Hz]) -> Int {
+  (@sum(settings).abs() - settings[@victim]).abs()
+}
+
+// Says whether the microphones are all different. Where two of them could swap places and mean the
+// same, it accepts just one order.
+fn Combination.is_checked(self) -> Bool {
+  if @victim == @a or @victim == @b or @victim == @c { return false }
+
+  match @mix {
+    :direct => @a == @b and @b == @c and @a < @victim
+    :double | :triple => @a == @b and @b == @c
+    :difference => @a < @b and @b == @c
+    :twice_minus_one | :fifth_order => @a != @b and @b == @c
+    :two_minus_one => @a < @b and @c != @a and @c != @b
+  }
+}
+
+pub fn Combination.is_clash(self, settings: [Hz], distances: Distances) -> Bool {
+  @is_checked() and @gap(settings) < distances.get(@mix)
+}
+
+pub spec fn Combination.is_among(self, live: [MicId]) -> Bool {
+  live.has(@a) and live.has(@b) and live.has(@c) and live.has(@victim)
+}
+
+pub spec fn all_have_settings(mics: [MicId], settings: [Hz]) -> Bool {
+  every mic in mics { mic < settings.size }
+}
+
+spec fn is_apart(signal: Int, victim: Int, distance: Int) -> Bool {
+  max(signal, -signal) <= victim - distance or max(signal, -signal) >= victim + distance
+}
+
+// What "clean" means for microphones that are live together. It spells out each formula, so that a
+// slip in the table of mixes or in `is_checked` can't hide a clash.
+pub spec fn keep_their_distances(live: [MicId], f: [Hz], distances: Distances) -> Bool {
+  all_have_settings(live, f) and every v in live {
+    every a in live {
+      every b in live {
+        every c in live { is_victim_clear(v, a, b, c, f, distances) }
+      }
+    }
+  }
+}
+
+spec fn is_victim_clear(v: MicId, a: MicId, b: MicId, c: MicId, f: [Hz], d: Distances) -> Bool {
+  if v == a or v == b or v == c { return true }
+
+  from_one = is_apart(f[a], f[v], d.get(:direct))
+    and is_apart(2 * f[a], f[v], d.get(:double))
+    and is_apart(3 * f[a], f[v], d.get(:triple))
+  from_two = is_apart(f[a] - f[b], f[v], d.get(:difference))
+    and is_apart(2 * f[a] - f[b], f[v], d.get(:twice_minus_one))
+    and is_apart(3 * f[a] - 2 * f[b], f[v], d.get(:fifth_order))
+  from_three = is_apart(f[a] + f[b] - f[c], f[v], d.get(:two_minus_one))
+
+  from_one and (a == b or from_two) and (a == b or a == c or b == c or from_three)
+}
+
+// No mix is a plain sum, but a clean plan keeps those clear too.
+pub proof fn sums_are_clear(
+  live: [MicId],
+  v: MicId,
+  a: MicId,
+  b: MicId,
+  c: MicId,
+  f: [Hz],
+  d: Distances,
+) {
+  require keep_their_distances(live, f, d), live.has(v), live.has(a), live.has(b), live.has(c)
+  require v != a, v != b, a != b
+  claim is_apart(f[a] + f[b], f[v], d.get(:difference))
+  claim is_apart(2 * f[a] + f[b], f[v], d.get(:twice_minus_one))
+  claim if c != v and c != a and c != b {
+    is_apart(f[a] + f[b] + f[c], f[v], d.get(:two_minus_one))
+  }
+
+  prove is_victim_clear(b, a, v, v, f, d) and is_victim_clear(c, a, b, v, f, d)
+}
+
+// Returns the clashes between microphones that are all switched on.
+pub fn among(live: [MicId], settings: [Hz], distances: Distances) -> List<Combination> {
+  proved require all_have_settings(live, settings)
+  claim every x: Combination {
+    result.has(x) == (x.is_among(live) and x.is_clash(settings, distances))
+  }
+
+  claim result.is_empty() == keep_their_distances(live, settings, distances)
+
+  found = with_roles(live, live, live, live, settings, distances)
+  prove every v in live {
+    every a in live {
+      every b in live {
+        every c in live {
+          if found.is_empty() { is_victim_clear(v, a, b, c, settings, distances) }
+        }
+      }
+    }
+  } by {
+    clear_without_clashes(live, v, a, b, c, settings, distances)
+  }
+
+  proof if not found.is_empty() {
+    prove found.has(found[0])
+    not_clear_with_clash(found[0], settings, distances)
+  }
+
+  found
+}
+
+proof fn clear_without_clashes(
+  live: [MicId],
+  v: MicId,
+  a: MicId,
+  b: MicId,
+  c: MicId,
+  f: [Hz],
+  d: Distances,
+) {
+  require all_have_settings(live, f), live.has(v), live.has(a), live.has(b), live.has(c)
+  require every x: Combination { not (x.is_among(live) and x.is_clash(f, d)) }
+  claim is_victim_clear(v, a, b, c, f, d)
+
+  (low, high) = (min(a, b), max(a, b))
+  covering = [
+    Combination { mix: :direct, a, b: a, c: a, victim: v },
+    Combination { mix: :direct, a: v, b: v, c: v, victim: a },
+    Combination { mix: :double, a, b: a, c: a, victim: v },
+    Combination { mix: :triple, a, b: a, c: a, victim: v },
+    Combination { mix: :difference, a: low, b: high, c: high, victim: v },
+    Combination { mix: :twice_minus_one, a, b, c: b, victim: v },
+    Combination { mix: :fifth_order, a, b, c: b, victim: v },
+    Combination { mix: :two_minus_one, a: low, b: high, c, victim: v },
+  ]
+
+  prove every x in covering { x.is_among(live) }
+  prove every x in covering { not x.is_clash(f, d) }
+}
+
+proof fn not_clear_with_clash(x: Combination, f: [Hz], d: Distances) {
+  require x.victim < f.size, x.a < f.size, x.b < f.size, x.c < f.size, x.is_clash(f, d)
+  claim not is_victim_clear(x.victim, x.a, x.b, x.c, f, d) by { cases x.mix }
+}
+
+// Returns the clashes whose victim and sources come from these four lists.
+fn with_roles(
+  victims: [MicId],
+  firsts: [MicId],
+  seconds: [MicId],
+  thirds: [MicId],
+  settings: [Hz],
+  distances: Distances,
+) -> List<Combination> {
+  proved require all_have_settings(victims, settings), all_have_settings(firsts, settings)
+  proved require all_have_settings(seconds, settings), all_have_settings(thirds, settings)
+  claim every x: Combination {
+    result.has(x)
+      == (victims.has(x.victim)
+        and firsts.has(x.a)
+        and seconds.has(x.b)
+        and thirds.has(x.c)
+        and x.is_clash(settings, distances))
+  }
+
+  var found = List<Combination>()
+  for i, victim in victims {
+    invariant every x: Combination {
+      found.has(x)
+        == (victims[..i].has(x.victim)
+          and firsts.has(x.a)
+          and seconds.has(x.b)
+          and thirds.has(x.c)
+          and x.is_clash(settings, distances))
+    }
+
+    found.append(on_victim(victim, firsts, seconds, thirds, settings, distances))
+  }
+
+  found
+}
+
+fn on_victim(
+  victim: MicId,
+  firsts: [MicId],
+  seconds: [MicId],
+  thirds: [MicId],
+  settings: [Hz],
+  distances: Distances,
+) -> List<Combination> {
+  proved require victim < settings.size, all_have_settings(firsts, settings)
+  proved require all_have_settings(seconds, settings), all_have_settings(thirds, settings)
+  claim every x: Combination {
+    result.has(x)
+      == (x.victim == victim
+        and firsts.has(x.a)
+        and seconds.has(x.b)
+        and thirds.has(x.c)
+        and x.is_clash(settings, distances))
+  }
+
+  firsts.flat_map(
+    a => seconds.flat_map(b => with_two_sources(victim, a, b, thirds, settings, distances))
+  )
+}
+
+fn with_two_sources(
+  victim: MicId,
+  a: MicId,
+  b: MicId,
+  thirds: [MicId],
+  settings: [Hz],
+  distances: Distances,
+) -> List<Combination> {
+  proved require victim < settings.size, a < settings.size, b < settings.size
+  proved require all_have_settings(thirds, settings)
+  claim every x: Combination {
+    result.has(x)
+      == (x.victim == victim
+        and x.a == a
+        and x.b == b
+        and thirds.has(x.c)
+        and x.is_clash(settings, distances))
+  }
+
+  // Only one mix has a third source of its own.
+  var found = thirds.filter_map(c => {
+    Combination { mix: :two_minus_one, a, b, c, victim }.if_clash(settings, distances)
+  })
+
+  if thirds.has(b) {
+    found.append(Mix.all.filter_map(each => {
+      Combination { mix: each, a, b, c: b, victim }.if_clash(settings, distances)
+    }))
+  }
+
+  found
+}
+
+fn Combination.if_clash(self, settings: [Hz], distances: Distances) -> Combination? {
+  if @is_clash(settings, distances) { self } else { none }
+}
