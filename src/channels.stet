@@ -43,3 +43,42 @@ pub fn Channels.within(self, spans: [Span]) -> Channels {
 
   Channels { runs: @runs.flat_map(run => spans.filter_map(span => run.within(span))) }
 }
+
+// Returns the channels that are inside none of `spans`.
+pub fn Channels.without(self, take spans: List<Span>) -> Channels {
+  gaps = gaps_between(spans)
+  var runs = List<Run>()
+  for run in @runs {
+    for gap in gaps[gaps.partition_point(each => each.high < run.first)..] {
+      if gap.low > run.limit { break }
+      if run.within(gap) is some(part) { runs.push(part) }
+    }
+  }
+
+  Channels { runs }
+}
+
+// Returns the stretches that no span covers, lowest first.
+fn gaps_between(take spans: List<Span>) -> List<Span> {
+  spans.sort_by_int(span => span.low)
+  var gaps = List<Span>(), low = 0
+  for span in spans {
+    if span.low > low { gaps.push(Span { low, high: span.low - 1 }) }
+    low = max(low, span.high + 1)
+  }
+
+  gaps.push(Span { low, high: Int.max_value() })
+  gaps
+}
+
+// Returns a span that has all the channels.
+pub fn Channels.bounds(self) -> Span {
+  require not @is_empty()
+
+  var bounds = Span { low: @runs[0].first, high: @runs[0].limit }
+  for run in @runs {
+    bounds = Span { low: min(bounds.low, run.first), high: max(bounds.high, run.limit) }
+  }
+
+  bounds
+}

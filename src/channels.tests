@@ -29,3 +29,10 @@ test "keeps just the channels in the spans" (tuning: List<Steps>, ends: List<(Sm
   expect listed(channels.within(spans)) == expected
   expect channels.within(spans).is_empty() == expected.is_empty()
 }
+
+test "drops just the channels in the spans" (tuning: List<Steps>, ends: List<(Small, Small)>) {
+  (channels, spans) = (channels_of(tuning), spans_of(ends))
+  expected = listed(channels).filter(channel => not spans.any(s => s.low <= channel <= s.high))
+  expect listed(channels.without(spans)) == expected
+  expect channels.without(spans).is_empty() == expected.is_empty()
+}

@@ -14,3 +14,5 @@ pub data Show { permitted: List<Span>, mics: List<Mic>, scenes: List<Scene>, dis
 
 // Returns the channels that a microphone can tune to and is permitted to use.
 pub fn Show.usable_channels(self, mic: MicId) -> Channels { @mics[mic].tuning.within(@permitted) }
+
+pub fn Show.mic_ids(self) -> List<MicId> { List.filled_by(@mics.size, mic => mic) }

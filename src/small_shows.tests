@@ -1,0 +1,106 @@
+// Generated shows that are small enough to try every plan, and a plain model of the rules.
+
+import random
+import ./channels { Channels, Run }
+import ./frequency { Hz, Span }
+import ./mix { Distances, Mix }
+import ./show { Mic, Scene, Show }
+
+// Frequencies are a few hertz, so that every mix often lands on or beside a microphone.
+pub const top = 70
+
+pub fn small_show(seed: Int) -> Show {
+  var rng = random.new(seed)
+  lowest = if rng.chance(0.5) { 1 } else { 45 }
+  mics = List.filled_by(rng.between(1, 5), id => {
+    runs = List.filled_by(rng.between(1, 2), _ => {
+      (first, step) = (rng.between(lowest, 60), rng.between(1, 5))
+      Run { first, step, limit: first + rng.below(2 * step + 1) }
+    })
+
+    Mic { name: "M{id}", tuning: Channels { runs } }
+  })
+
+  // One range for each microphone makes sure that it has a permitted channel.
+  permitted = mics.map(mic => {
+    Span { low: mic.tuning.runs[0].first, high: mic.tuning.runs[0].first + rng.below(12) }
+  })
+
+  scenes = List.filled_by(rng.between(1, 3), id => {
+    var live: List<Size> = List.filled_by(mics.size, mic => mic)
+    live.retain(_ => rng.chance(0.8))
+    rng.shuffle(edit live)
+    Scene { name: "S{id}", live }
+  })
+
+  var distances = Distances { by_mix: [0; 7] }
+  for edit distance in distances.by_mix { distance = rng.below(4) }
+  Show { permitted, mics, scenes, distances }
+}
+
+pub fn model_channels(show: Show, mic: Int) -> List<Hz> {
+  var channels = List<Hz>()
+  for run in show.mics[mic].tuning.runs {
+    var channel = Int(run.first)
+    while channel <= run.limit {
+      if show.permitted.any(range => range.low <= channel <= range.high) {
+        channels.push_unique(channel)
+      }
+
+      channel += run.step
+    }
+  }
+
+  channels.sorted()
+}
+
+// Returns the microphones of each clash, once for each scene that it's in.
+pub fn model_clashes(show: Show, f: [Hz]) -> List<List<Int>> {
+  var found = List<List<Int>>()
+  for scene in show.scenes {
+    for v in scene.live {
+      for a in scene.live.filter(mic => mic != v) {
+        if hits(show, :direct, f[a], f[v])
+            or hits(show, :double, 2 * f[a], f[v])
+            or hits(show, :triple, 3 * f[a], f[v]) {
+          found.push([v, a])
+        }
+
+        for b in scene.live.filter(mic => mic != v and mic != a) {
+          if hits(show, :difference, f[a] - f[b], f[v])
+              or hits(show, :twice_minus_one, 2 * f[a] - f[b], f[v])
+              or hits(show, :fifth_order, 3 * f[a] - 2 * f[b], f[v]) {
+            found.push([v, a, b])
+          }
+
+          for c in scene.live.filter(mic => mic != v and mic != a and mic != b) {
+            if hits(show, :two_minus_one, f[a] + f[b] - f[c], f[v]) { found.push([v, a, b, c]) }
+          }
+        }
+      }
+    }
+  }
+
+  found
+}
+
+fn hits(show: Show, kind: Mix, signal: Int, victim: Int) -> Bool {
+  (signal.abs() - victim).abs() < show.distances.get(kind)
+}
+
+// Returns the channels that `mic` could move to and be in no clash.
+pub fn model_free_channels(show: Show, settings: [Hz], mic: Int) -> List<Hz> {
+  model_channels(show, mic).filter(channel => {
+    var moved = copy settings
+    moved[mic] = channel
+    not model_clashes(show, moved).any(clash => clash.has(mic))
+  })
+}
+
+pub fn random_settings(show: Show, seed: Int) -> List<Hz> {
+  var rng = random.stream(seed, 1)
+  List.filled_by(
+    show.mics.size,
+    mic => rng.choice(model_channels(show, mic)) else panic("it has one"),
+  )
+}
