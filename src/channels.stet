@@ -14,6 +14,10 @@ pub fn Run.has(self, frequency: Int) -> Bool {
   @first <= frequency <= @limit and (frequency - @first) % @step == 0
 }
 
+pub fn Run.count(self) -> Int { (@limit - @first) / @step + 1 }
+
+pub fn Run.channel(self, index: Int) -> Hz { @first + index * @step }
+
 // Returns the channels that are inside `span`, or none if there aren't any.
 fn Run.within(self, span: Span) -> Run? {
   claim every frequency: Hz {
@@ -34,6 +38,9 @@ pub data Channels { runs: List<Run> }
 pub fn Channels.has(self, frequency: Int) -> Bool { @runs.any(run => run.has(frequency)) }
 
 pub fn Channels.is_empty(self) -> Bool { @runs.is_empty() }
+
+// A channel that's in two runs counts twice.
+pub fn Channels.count(self) -> Int { @runs.sum(run => run.count()) }
 
 // Returns the channels that are inside any of `spans`.
 pub fn Channels.within(self, spans: [Span]) -> Channels {

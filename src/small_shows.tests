@@ -104,3 +104,13 @@ pub fn random_settings(show: Show, seed: Int) -> List<Hz> {
     mic => rng.choice(model_channels(show, mic)) else panic("it has one"),
   )
 }
+
+pub fn model_has_clean_plan(show: Show) -> Bool {
+  var plans: List<List<Hz>> = [[]]
+  for mic in 0..show.mics.size {
+    channels = model_channels(show, mic)
+    plans = plans.flat_map(plan => channels.map(channel => plan + [channel]))
+  }
+
+  plans.any(plan => model_clashes(show, plan).is_empty())
+}

@@ -76,6 +76,10 @@ pub type Solver {
   with_one: List<Equation>,
   with_two: List<Equation>,
   with_three: List<Equation>,
+
+  // Roughly how many steps have been taken. The searches stop by this and not by the clock, so that
+  // a show gets the same plan on a fast machine and a slow one.
+  pub work: Int = 0,
 }
 
 // Every microphone has to have a usable channel.
@@ -96,7 +100,12 @@ pub fn Solver.new(show: Show) -> Solver {
 }
 
 // Returns what the microphones in `others` rule out for `mic`, which is skipped if it's among them.
-pub fn Solver.exclusions(self, mic: MicId, others: [MicId], settings: [Hz]) -> List<Exclusion> {
+pub fn Solver.exclusions(
+  edit self,
+  mic: MicId,
+  others: [MicId],
+  settings: [Hz],
+) -> List<Exclusion> {
   placed = others.filter(other => other != mic)
   var found = List<Exclusion>()
   for at, newest in placed {
@@ -108,7 +117,7 @@ pub fn Solver.exclusions(self, mic: MicId, others: [MicId], settings: [Hz]) -> L
 
 // Adds what's ruled out for `mic` once `newest` joins the microphones in `earlier`.
 pub fn Solver.add_exclusions(
-  self,
+  edit self,
   mic: MicId,
   newest: MicId,
   earlier: [MicId],
@@ -116,13 +125,17 @@ pub fn Solver.add_exclusions(
   edit found: List<Exclusion>,
 ) {
   pair_scenes = @scenes_of[mic].filter(scene => @is_live[newest][scene])
+  @work += 1 + @scenes_of[mic].size
   if pair_scenes.is_empty() { return }
+  found_before = found.size
   bounds = @bounds[mic]
   solve_all(@with_one, [settings[newest], 0, 0], bounds, edit found)
 
   for at, second in earlier {
     trio_scenes = pair_scenes.filter(scene => @is_live[second][scene])
+    @work += 1 + pair_scenes.size
     if trio_scenes.is_empty() { continue }
+    @work += at
     solve_all(@with_two, [settings[newest], settings[second], 0], bounds, edit found)
 
     for third in earlier[..at] {
@@ -136,7 +149,12 @@ pub fn Solver.add_exclusions(
       }
     }
   }
+
+  @work += work_per_exclusion * (found.size - found_before)
 }
+
+// Every caller goes on to sort the exclusions, which takes longer than finding them.
+const work_per_exclusion = 8
 
 fn solve_all(equations: [Equation], others: [Hz; 3], bounds: Span, edit found: List<Exclusion>) {
   for equation in equations {
@@ -150,6 +168,7 @@ fn solve_all(equations: [Equation], others: [Hz; 3], bounds: Span, edit found: L
 }
 
 // Returns the channels that `mic` can use with no clash, while `others` keep their settings.
-pub fn Solver.free_channels(self, mic: MicId, others: [MicId], settings: [Hz]) -> Channels {
-  @usable[mic].without(@exclusions(mic, others, settings).map(exclusion => exclusion.span))
+pub fn Solver.free_channels(edit self, mic: MicId, others: [MicId], settings: [Hz]) -> Channels {
+  spans = @exclusions(mic, others, settings).map(exclusion => exclusion.span)
+  @usable[mic].without(spans)
 }

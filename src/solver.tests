@@ -11,7 +11,8 @@ test "two microphones rule out their neighbors, their ghosts and the point betwe
     distance 3a-2b: 0 kHz
     """)
 
-  found = Solver(trio).exclusions(2, [0, 1], [608_000_000, 610_000_000, 0])
+  var solver = Solver(trio)
+  found = solver.exclusions(2, [0, 1], [608_000_000, 610_000_000, 0])
   expect found.map(each => (each.span.low, each.span.high)).sorted() == [
     (605_900_001, 606_099_999),  // 2A - B
     (607_650_001, 608_349_999),
@@ -25,8 +26,9 @@ test "the free channels are those that trying each one finds" (seed: Int) {
   small = small_show(seed)
   settings = random_settings(small, seed)
   everyone = small.mic_ids()
+  var solver = Solver(small)
   for mic in everyone {
-    free = Solver(small).free_channels(mic, everyone, settings)
+    free = solver.free_channels(mic, everyone, settings)
     expected = model_free_channels(small, settings, mic)
     for hertz in 0..=small_shows.top { expect free.has(hertz) == expected.has(hertz) }
   }

@@ -1,0 +1,35 @@
+import ./show_file
+import ./small_shows { model_channels, model_clashes, model_has_clean_plan, small_show }
+
+// With only the third order checked, and a channel at each MHz, a clean plan is a Golomb ruler.
+fn search_ruler(marks: Size, length: Int, work_limit: Int = 100_000_000) -> Outcome {
+  names = List.filled_by(marks, mic => "M{mic}")
+  mics = names.map(name => "mic {name}: 600 to 700 step 1 MHz").join("\n")
+  scene = "scene All: {names.join(", ")}"
+  text = "permit: 600 to {600 + length}\n{mics}\n{scene}\ndistance 3a-2b: 0 kHz"
+  var solver = Solver(show_file.parse(text))
+  search(edit solver, work_limit)
+}
+
+test "finds the known shortest Golomb rulers, and that none is shorter" {
+  (marks, length) = each((2, 1), (3, 3), (4, 6), (5, 11))
+  expect search_ruler(marks, length) is :clean(_)
+  expect search_ruler(marks, length - 1) is :impossible
+}
+
+test "running out of effort isn't taken to mean that there's no plan" {
+  expect search_ruler(5, 11, work_limit: each(0, 10, 1000)) is :gave_up
+}
+
+test "finds a clean plan just when trying every plan does" (seed: Int) {
+  small = small_show(seed)
+  var solver = Solver(small)
+  match search(edit solver, Int.max_value()) {
+    :clean(settings) => {
+      expect model_clashes(small, settings).is_empty()
+      for mic, setting in settings { expect model_channels(small, mic).has(setting) }
+    }
+    :impossible => expect not model_has_clean_plan(small)
+    :gave_up => panic("there was no limit")
+  }
+}
