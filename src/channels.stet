@@ -19,7 +19,7 @@ pub fn Run.count(self) -> Int { (@limit - @first) / @step + 1 }
 pub fn Run.channel(self, index: Int) -> Hz { @first + index * @step }
 
 // Returns the channels that are inside `span`, or none if there aren't any.
-fn Run.within(self, span: Span) -> Run? {
+pub fn Run.within(self, span: Span) -> Run? {
   claim every frequency: Hz {
     (result is some(part) and part.has(frequency)) == (@has(frequency) and span.has(frequency))
   }

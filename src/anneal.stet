@@ -1,0 +1,147 @@
+// Looks for the plan with the least harmful clashes, by simulated annealing. Each move retunes one
+// microphone to a random channel, and favors the cheap channels more and more as a round goes on.
+
+import random
+import ./channels { Channels, Run }
+import ./frequency { Hz, Span }
+import ./mix { Mix }
+import ./show { MicId }
+import ./solver { Exclusion, Solver }
+
+// A ghost costs about as many points as the microphones that the same coincidence hits. Two
+// transmitters on top of each other make one of them useless, which is worse than any ghosts.
+table penalty(kind: Mix) -> Int {
+  :direct                            => 1_000_000
+  :two_minus_one                     => 4
+  :twice_minus_one or :difference    => 2
+  :fifth_order or :double or :triple => 1
+}
+
+// A direct clash costs its penalty again each time that the gap halves, up to this many in all.
+const direct_rings = 4
+
+// Each round starts afresh, since a move seldom escapes from a poor choice of fixed channels.
+const rounds = 4
+
+// These did best in trials on crowded shows of 12 to 40 microphones.
+const first_temperature = 3.0
+const last_temperature = 0.3
+
+// A show with few possible plans stops early, since more moves would only repeat them.
+const most_work_per_plan = 10_000.0
+
+// `cost` is the sum of the clashes' penalties, so it's 0 if the plan is clean.
+type Candidate { settings: List<Hz>, cost: Int }
+
+// Returns the cheapest plan that it meets by about the time that the solver's work reaches
+// `work_limit`.
+pub fn search(edit solver: Solver, work_limit: Int) -> List<Hz> {
+  var useful_work = most_work_per_plan
+  for each in solver.usable { useful_work *= F64(each.count()) }
+  work_per_round = useful_work.to_int_clamped(0, max(work_limit - solver.work, 0)) / rounds
+
+  var rng = random.new(1), best = cool(edit solver, work_per_round, edit rng)
+  for _ in 1..rounds {
+    if best.cost == 0 { break }
+    found = cool(edit solver, work_per_round, edit rng)
+    if found.cost < best.cost { best = found }
+  }
+
+  best.settings
+}
+
+// Sets the microphones one at a time, starting with those that have the fewest channels.
+fn first_guess(edit solver: Solver, edit rng: random.Rng) -> Candidate {
+  var order: List<MicId> = List.filled_by(solver.usable.size, mic => mic)
+  rng.shuffle(edit order)
+  order.sort_by(mic => solver.usable[mic].count())
+
+  var guess = Candidate { settings: List.filled(order.size, Hz(0)), cost: 0 }
+  for at, mic in order {
+    prices = price_list(solver.exclusions(mic, order[..at], guess.settings))
+    choice = choose(solver.usable[mic], prices, last_temperature, edit rng)
+    guess.settings[mic] = choice
+    guess.cost += cost_at(prices, choice)
+  }
+
+  guess
+}
+
+// Runs one round, of about `work` steps, and returns the cheapest plan in it.
+fn cool(edit solver: Solver, work: Int, edit rng: random.Rng) -> Candidate {
+  start = solver.work
+  var current = first_guess(edit solver, edit rng), best = copy current
+  everyone: List<MicId> = List.filled_by(current.settings.size, mic => mic)
+
+  while best.cost > 0 and solver.work - start < work {
+    progress = F64(solver.work - start) / F64(work)
+    temperature = first_temperature * (last_temperature / first_temperature).pow(progress)
+
+    mic = rng.below(everyone.size)
+    prices = price_list(solver.exclusions(mic, everyone, current.settings))
+    choice = choose(solver.usable[mic], prices, temperature, edit rng)
+    solver.work += 20 + solver.usable[mic].runs.size
+
+    current.cost += cost_at(prices, choice) - cost_at(prices, current.settings[mic])
+    current.settings[mic] = choice
+    if current.cost < best.cost { best = current }
+  }
+
+  best
+}
+
+// What it costs a microphone to be anywhere in a span.
+type Price { span: Span, cost: Int }
+
+// Adds up overlapping exclusions. The result covers every frequency once, lowest first.
+fn price_list(exclusions: [Exclusion]) -> List<Price> {
+  var changes = List<(Int, Int)>()
+  for exclusion in exclusions {
+    (span, points) = (exclusion.span, penalty(exclusion.mix))
+    half_width = (span.high - span.low) / 2
+    for ring in 0..if exclusion.mix is :direct { direct_rings } else { 1 } {
+      inset = half_width - (half_width >> ring)
+      changes.push((span.low + inset, points))
+      changes.push((span.high - inset + 1, -points))
+    }
+  }
+
+  changes.sort_by_int(change => change.0)
+  var prices = List<Price>(), low = 0, cost = 0
+  for (at, change) in changes {
+    if at > low {
+      prices.push(Price { span: Span { low, high: at - 1 }, cost })
+      low = at
+    }
+
+    cost += change
+  }
+
+  prices.push(Price { span: Span { low, high: Int.max_value() }, cost })
+  prices
+}
+
+fn prices_from(prices: [Price], channel: Hz) -> [Price] {
+  prices[prices.partition_point(price => price.span.high < channel)..]
+}
+
+fn cost_at(prices: [Price], channel: Hz) -> Int { prices_from(prices, channel)[0].cost }
+
+// Picks a channel at random. One that costs `temperature` more than another is e times less likely.
+fn choose(usable: Channels, prices: [Price], temperature: F64, edit rng: random.Rng) -> Hz {
+  var offers = List<(Run, Int)>(), least = Int.max_value()
+  for run in usable.runs {
+    for price in prices_from(prices, run.first) {
+      if price.span.low > run.limit { break }
+      is_hopeless = F64(price.cost - least) > 15.0 * temperature
+      if not is_hopeless and run.within(price.span) is some(part) {
+        offers.push((part, price.cost))
+        least = min(least, price.cost)
+      }
+    }
+  }
+
+  weights = offers.map(((run, cost)) => F64(run.count()) * (F64(least - cost) / temperature).exp())
+  (run, _) = offers[rng.weighted(weights) else panic("the cheapest channel has a weight of 1")]
+  run.channel(rng.below(run.count()))
+}

@@ -1,0 +1,51 @@
+import ./show_file
+import ./small_shows { model_channels, model_clashes, small_show }
+
+fn khz_for(text: Str) -> List<Int> {
+  var solver = Solver(show_file.parse(text))
+  search(edit solver, 200_000).map(setting => setting / 1000)
+}
+
+test "the running cost is 0 just when the plan is clean" (seed: Int, work: u8) {
+  small = small_show(seed)
+  var solver = Solver(small), rng = random.new(seed)
+  found = cool(edit solver, 20 * Int(work), edit rng)
+  expect (found.cost == 0) == model_clashes(small, found.settings).is_empty()
+  for mic, setting in found.settings { expect model_channels(small, mic).has(setting) }
+}
+
+test "accepts two ghosts to avoid one direct clash" {
+  expect khz_for("""
+    permit: 600 to 700
+    mic A: 606
+    mic B: 607
+    mic X: 606.3, 608
+    scene All: A, B, X
+    """)
+    == [606_000, 607_000, 608_000]
+}
+
+test "keeps microphones well apart when they can't be far enough" {
+  settings = khz_for("""
+    permit: 863 to 863.2
+    mic A: 863
+    mic X: 863 to 865 step 100 kHz
+    scene All: A, X
+    """)
+
+  expect settings == [863_000, 863_200]
+}
+
+test "finds the one clean plan that a first guess would miss" {
+  expect khz_for("""
+    permit: 600 to 700
+    mic A: 601, 602
+    mic B: 602, 610
+    mic C: 610, 630
+    mic D: 630, 630.1
+    scene One: A, B
+    scene Two: B, C
+    scene Three: C, D
+    """)[..3]
+    == [601_000, 602_000, 610_000]
+}
