@@ -1,7 +1,7 @@
 // What the technician knows about a show.
 
 import ./channels { Channels }
-import ./frequency { Span }
+import ./frequency { Hz, Span }
 import ./mix { Distances }
 
 // A microphone's position in the show's list.
@@ -16,3 +16,8 @@ pub data Show { permitted: List<Span>, mics: List<Mic>, scenes: List<Scene>, dis
 pub fn Show.usable_channels(self, mic: MicId) -> Channels { @mics[mic].tuning.within(@permitted) }
 
 pub fn Show.mic_ids(self) -> List<MicId> { List.filled_by(@mics.size, mic => mic) }
+
+// Says whether a frequency is on a microphone's tuning steps and inside a permitted range.
+pub fn Show.allows(self, mic: MicId, setting: Hz) -> Bool {
+  @mics[mic].tuning.has(setting) and @permitted.any(range => range.has(setting))
+}

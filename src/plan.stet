@@ -1,0 +1,64 @@
+// Makes a plan. The searches only propose settings, and what's said of them is decided here.
+
+import ./anneal
+import ./backtrack
+import ./clashes { Combination, all_have_settings, keep_their_distances }
+import ./frequency { Hz }
+import ./show { Show }
+import ./solver { Solver }
+
+pub type Verdict =
+  | clean
+  | impossible  // No plan is clean.
+  | not_found   // A longer search might find a clean plan.
+
+pub type Plan {
+  pub readonly verdict: Verdict,
+  pub readonly settings: List<Hz>,                // for each microphone
+  pub readonly clashes: List<List<Combination>>,  // for each scene
+}
+
+// `work` says how long to search, in the solver's steps.
+pub fn make(show: Show, work: Size) -> Plan {
+  require every scene in show.scenes {
+    every mic in scene.live { mic < show.mics.size }
+  }
+
+  // Every frequency is on its unit's tuning steps and inside a permitted range.
+  claim result.settings.size == show.mics.size
+  claim every mic, setting in result.settings { show.allows(mic, setting) }
+
+  // A plan is called clean just when every combination keeps its distance in every scene.
+  claim (result.verdict is :clean) == every scene in show.scenes {
+    keep_their_distances(scene.live, result.settings, show.distances)
+  }
+
+  // A scene lists all the clashes between its live microphones, and blames no others.
+  claim result.clashes.size == show.scenes.size
+  claim every at, scene in show.scenes {
+    every x: Combination {
+      result.clashes[at].has(x)
+        == (x.is_among(scene.live) and x.is_clash(result.settings, show.distances))
+    }
+  }
+
+  var solver = Solver(show)
+  outcome = backtrack.search(edit solver, work / 5)
+  settings = if outcome is :clean(found) { found } else { anneal.search(edit solver, work) }
+  if not are_allowed(show, settings) { panic("the search chose a channel that isn't allowed") }
+
+  found = show.scenes.map(scene => clashes.among(scene.live, settings, show.distances))
+  verdict: Verdict = if found.all(in_scene => in_scene.is_empty()) {
+    :clean
+  } else if outcome is :impossible {
+    :impossible
+  } else {
+    :not_found
+  }
+
+  Plan { verdict, settings, clashes: found }
+}
+
+fn are_allowed(show: Show, settings: [Hz]) -> Bool {
+  settings.size == show.mics.size and show.mic_ids().all(mic => show.allows(mic, settings[mic]))
+}

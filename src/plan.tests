@@ -1,0 +1,24 @@
+import ./show_file
+import ./small_shows { model_channels, model_clashes, model_has_clean_plan, small_show }
+
+const even_trio = "permit: 600 to 700\nmic A: 606\nmic B: 607\nmic C: 608\n"
+
+fn verdict_for(text: Str) -> Verdict { make(show_file.parse(text), 100_000).verdict }
+
+test "three microphones that meet only in pairs don't clash" {
+  expect verdict_for("{even_trio}scene 1: A, B\nscene 2: B, C\nscene 3: A, C") == :clean
+  expect verdict_for("{even_trio}scene 1: A, B, C") == :impossible
+}
+
+test "microphones that never meet can share their only channel" {
+  expect verdict_for("permit: 600 to 700\nmic A: 606\nmic B: 606\nscene 1: A\nscene 2: B") == :clean
+}
+
+test "whatever the effort, the plan agrees with the model" (seed: Int, work: u16) {
+  small = small_show(seed)
+  plan = make(small, work)
+  for mic, setting in plan.settings { expect model_channels(small, mic).has(setting) }
+  expect (plan.verdict is :clean) == model_clashes(small, plan.settings).is_empty()
+  if plan.verdict is :impossible { expect not model_has_clean_plan(small) }
+  for in_scene in plan.clashes { expect Set.of(in_scene).size == in_scene.size }
+}
