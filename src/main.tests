@@ -1,0 +1,92 @@
+import server/scenarios { CommandResult, run_command, write_file }
+
+const trio = """
+  permit: 606 to 614
+  mic Ann: 606
+  mic Bongani: 607
+  scene Duet: Ann, Bongani
+  scene Trio: Ann, Bongani, Cas
+  scene Finale: Cas, Bongani, Ann
+  """
+
+const distances =
+  "Distances (kHz): direct 350, 2a-b 100, a+b-c 50, 3a-2b 50, a-b 50, 2a 50, 3a 50\n"
+
+fn with_tool(scene: fn()) { scenarios.run(main, autostart: false, scene) }
+
+test "prints a clean plan" with scenarios {
+  with_tool(() => {
+    write_file("trio.show", "{trio}\nmic Cas: 605, 608, 610.5, 613")
+    expect run_command("trio.show") == CommandResult {
+      stdout: """
+        CLEAN: every checked combination keeps its distance in every scene.
+
+        Microphone  Set to (MHz)
+        Ann         606.000
+        Bongani     607.000
+        Cas         610.500
+
+        Scene   Live  Result
+        Duet       2  clean
+        Trio       3  clean
+        Finale     3  clean
+
+        {distances}
+        """,
+    }
+  })
+}
+
+test "prints the equation behind each clash that remains" with scenarios {
+  with_tool(() => {
+    expect run_command("-", input: "{trio}\nmic Cas: 608.05") == CommandResult {
+      exit_code: 1,
+      stdout: """
+        NOT CLEAN: no clean plan exists with these channels, ranges and scenes.
+
+        Microphone  Set to (MHz)
+        Ann         606.000
+        Bongani     607.000
+        Cas         608.050
+
+        Scene   Live  Result
+        Duet       2  clean
+        Trio       3  2 clashes
+        Finale     3  2 clashes
+
+        2 clashes, with frequencies in MHz:
+          2 × Bongani (607.000) - Cas (608.050) = 605.950
+            is 50 kHz from Ann (606.000) and needs 100 kHz, in Trio; Finale
+          2 × Bongani (607.000) - Ann (606.000) = 608.000
+            is 50 kHz from Cas (608.050) and needs 100 kHz, in Trio; Finale
+
+        {distances}
+        """,
+    }
+  })
+}
+
+test "a search that was cut short says so" with scenarios {
+  with_tool(() => {
+    outcome = run_command("- --effort 0", input: "{trio}\nmic Cas: 608.05")
+    expect outcome.exit_code == 1
+    expect outcome.stdout.starts_with("NOT CLEAN: no clean plan was found.")
+  })
+}
+
+fn refusal(message: Str) -> CommandResult { CommandResult { exit_code: 2, stderr: "{message}\n" } }
+
+test "a show that can't be read gets no plan" with scenarios {
+  with_tool(() => {
+    write_file("typo", trio)
+    write_file("empty", "")
+    write_file("binary", [u8(255)])
+    expect run_command("typo") == refusal("mics: typo: line 5: no microphone is called 'Cas'")
+    expect run_command("empty")
+      == refusal("mics: empty: the show needs a line such as 'mic Thandi: 863 to 865 step 25 kHz'")
+    expect run_command("binary") == refusal("mics: binary: it isn't UTF-8 text")
+    expect run_command("absent") == refusal("mics: absent: no such file or folder")
+    expect run_command("").exit_code == 2
+    expect run_command("typo --effort -1").exit_code == 2
+  })
+}

@@ -1,0 +1,61 @@
+import ./show_file
+import ./small_shows { small_show }
+
+fn report_for(text: Str) -> Text {
+  parsed = show_file.parse("permit: 100 to 900\n{text}")
+  write(parsed, plan.make(parsed, 100_000))
+}
+
+test "a direct clash is listed once" {
+  expect report_for("mic A: 606\nmic B: 606.1\nscene S: B, A").contains("""
+    1 clash, with frequencies in MHz:
+      A (606.000)
+        is 100 kHz from B (606.100) and needs 350 kHz, in S
+    """)
+}
+
+test "a negative sum is written the other way round" {
+  expect report_for("mic A: 200\nmic B: 610\nmic C: 210.0125\nscene S: A, B, C").contains("""
+      B (610.000) - 2 × A (200.000) = 210.000
+        is 12.5 kHz from C (210.0125) and needs 100 kHz, in S
+    """)
+}
+
+test "says which checks are off" {
+  expect report_for("mic A: 606\nscene S: A\ndistance 3a-2b: 0 kHz").contains("3a-2b not checked")
+}
+
+fn hertz_in(text: Str) -> Int {
+  frequency.read(text.trim_chars(ascii_set("()"))) else panic("expected a frequency")
+}
+
+// Works out an equation from its text alone, as a reader with a calculator would.
+fn value_of(terms: Str) -> Int {
+  var total = 0, factor = 1
+  for word in terms.words() {
+    if word == "-" { factor = -1 }
+    if word.to_int() is some(times) { factor *= times }
+    if word.starts_with("(") { (total, factor) = (total + factor * hertz_in(word), 1) }
+  }
+
+  total
+}
+
+test "every clash is printed, with sums that add up" (seed: Int) {
+  small = small_show(seed)
+  made = plan.make(small, 0)
+  lines = write(small, made).lines().filter(line => line.starts_with("  ")).map(line => copy line)
+  expect lines.size == 2 * Set.of(made.clashes.flat_map(in_scene => copy in_scene)).size
+
+  for pair in lines.chunks(2) {
+    (terms, total) = pair[0].cut_text(" = ")
+    if total is some(printed) { expect value_of(terms) == hertz_in(printed) }
+    ["is", gap, "kHz", "from", _, victim, "and", "needs", needed, ..] = pair[1].words()
+        .list() else {
+      panic("expected a victim")
+    }
+
+    expect (value_of(terms) - hertz_in(victim)).abs() == hertz_in("{gap} kHz")
+    expect hertz_in("{gap} kHz") < hertz_in("{needed} kHz")
+  }
+}
