@@ -89,3 +89,33 @@ pub fn Channels.bounds(self) -> Span {
 
   bounds
 }
+
+// Returns the channel that's farthest from its nearest point, or none if every channel is closer
+// than `at_least` to one. The lowest wins a tie.
+pub fn Channels.farthest_from(self, points: [Hz], at_least: Int) -> Hz? {
+  require not points.is_empty()
+
+  // The best channel of a run is at one of its ends, or beside the middle of two points.
+  sorted = points.sorted()
+  var candidates = List<Hz>()
+  for run in @runs {
+    candidates.extend([run.first, run.channel(run.count() - 1)])
+    for at in 1..sorted.size {
+      middle = (sorted[at - 1] + sorted[at]) / 2
+      below = (middle - run.first).floor_div(run.step)
+      if 0 <= below < run.count() - 1 {
+        candidates.extend([run.channel(below), run.channel(below + 1)])
+      }
+    }
+  }
+
+  best = try candidates.max_by(channel => (clearance(channel, sorted), -channel))
+  if clearance(best, sorted) < at_least { none } else { best }
+}
+
+fn clearance(channel: Hz, sorted: [Hz]) -> Int {
+  above = sorted.partition_point(point => point < channel)
+  if above == 0 { return sorted[0] - channel }
+  if above == sorted.size { return channel - sorted[above - 1] }
+  min(channel - sorted[above - 1], sorted[above] - channel)
+}

@@ -36,3 +36,19 @@ test "drops just the channels in the spans" (tuning: List<Steps>, ends: List<(Sm
   expect listed(channels.without(spans)) == expected
   expect channels.without(spans).is_empty() == expected.is_empty()
 }
+
+test "finds the farthest channel" (
+  tuning: List<Steps>,
+  first: Small,
+  more: List<Small>,
+  least: Small,
+) {
+  points: List<Hz> = ([first] + more).map(point => Hz(point))
+  scored = listed(channels_of(tuning)).map(channel => {
+    (points.map(point => (point - channel).abs()).min() else panic("there's a point"), -channel)
+  })
+
+  best = scored.filter(score => score.0 >= least).max()
+  expect channels_of(tuning).farthest_from(points, least).map(channel => Int(channel))
+    == best.map(score => -score.1)
+}

@@ -163,6 +163,23 @@ proof fn not_clear_with_clash(x: Combination, f: [Hz], d: Distances) {
   claim not is_victim_clear(x.victim, x.a, x.b, x.c, f, d) by { cases x.mix }
 }
 
+// Says whether one microphone is in a clash, which is much quicker than finding them all.
+pub fn involve(mic: MicId, live: [MicId], settings: [Hz], distances: Distances) -> Bool {
+  proved require all_have_settings(live, settings)
+  claim if not result {
+    every x: Combination {
+      if x.involves(mic) and x.is_among(live) { not x.is_clash(settings, distances) }
+    }
+  }
+
+  if not live.has(mic) { return false }
+  found = with_roles([mic], live, live, live, settings, distances)
+    + with_roles(live, [mic], live, live, settings, distances)
+    + with_roles(live, live, [mic], live, settings, distances)
+    + with_roles(live, live, live, [mic], settings, distances)
+  not found.is_empty()
+}
+
 // Returns the clashes whose victim and sources come from these four lists.
 fn with_roles(
   victims: [MicId],

@@ -19,6 +19,7 @@ import ./show_file
 data Options {
   show: cli.FileOrDash,
   effort: u16 = 10,  // how long to search, at about half a second each
+  spares: u8 = 3,    // the most spare channels to list for a microphone
 }
 
 Options is cli.Cli { show as "SHOW" }
@@ -37,7 +38,7 @@ fn main() -> u8 {
     return io.report(2, "mics: {options.show}: {system.unquoted_line(place + mistake.message)}")
   }
 
-  found = plan.make(show, Int(options.effort) * work_per_effort)
+  found = plan.make(show, Int(options.effort) * work_per_effort, options.spares)
   io.write_stdout(report.write(show, found)) catch e {
     return io.report(3, "mics: the plan wasn't printed in full: {e.reason}")
   }

@@ -21,10 +21,11 @@ test "prints a clean plan" with scenarios {
       stdout: """
         CLEAN: every checked combination keeps its distance in every scene.
 
-        Microphone  Set to (MHz)
-        Ann         606.000
-        Bongani     607.000
-        Cas         610.500
+        Microphone  Set to (MHz)  Spares
+        Ann         606.000       -
+        Bongani     607.000       -
+        Cas         610.500       613.000
+        A spare is clear only while every other microphone stays on its setting.
 
         Scene   Live  Result
         Duet       2  clean
@@ -44,10 +45,10 @@ test "prints the equation behind each clash that remains" with scenarios {
       stdout: """
         NOT CLEAN: no clean plan exists with these channels, ranges and scenes.
 
-        Microphone  Set to (MHz)
-        Ann         606.000
-        Bongani     607.000
-        Cas         608.050
+        Microphone  Set to (MHz)  Spares
+        Ann         606.000       -
+        Bongani     607.000       -
+        Cas         608.050       -
 
         Scene   Live  Result
         Duet       2  clean
@@ -71,6 +72,16 @@ test "a search that was cut short says so" with scenarios {
     outcome = run_command("- --effort 0", input: "{trio}\nmic Cas: 608.05")
     expect outcome.exit_code == 1
     expect outcome.stdout.starts_with("NOT CLEAN: no clean plan was found.")
+  })
+}
+
+test "--spares says how many to list" with scenarios {
+  with_tool(() => {
+    solo = "permit: 606 to 614\nmic Ann: 600 to 630 step 25 kHz\nscene Solo: Ann"
+    expect run_command("-", input: solo).stdout
+      .contains("606.000       608.000  610.000  614.000\n")
+    expect run_command("- --spares 1", input: solo).stdout.contains("606.000       614.000\n")
+    expect run_command("- --spares 0", input: solo).stdout.contains("606.000       -\n")
   })
 }
 

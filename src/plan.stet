@@ -2,10 +2,11 @@
 
 import ./anneal
 import ./backtrack
-import ./clashes { Combination, all_have_settings, keep_their_distances }
+import ./clashes { Combination, keep_their_distances }
 import ./frequency { Hz }
 import ./show { Show }
 import ./solver { Solver }
+import ./spares
 
 pub type Verdict =
   | clean
@@ -15,11 +16,12 @@ pub type Verdict =
 pub type Plan {
   pub readonly verdict: Verdict,
   pub readonly settings: List<Hz>,                // for each microphone
+  pub readonly spares: List<List<Hz>>,            // for each microphone
   pub readonly clashes: List<List<Combination>>,  // for each scene
 }
 
 // `work` says how long to search, in the solver's steps.
-pub fn make(show: Show, work: Size) -> Plan {
+pub fn make(show: Show, work: Size, spare_count: Size) -> Plan {
   require every scene in show.scenes {
     every mic in scene.live { mic < show.mics.size }
   }
@@ -27,6 +29,12 @@ pub fn make(show: Show, work: Size) -> Plan {
   // Every frequency is on its unit's tuning steps and inside a permitted range.
   claim result.settings.size == show.mics.size
   claim every mic, setting in result.settings { show.allows(mic, setting) }
+
+  // So is every spare, and a microphone that moves to one of its spares is in no clash.
+  claim result.spares.size == show.mics.size
+  claim every mic, offered in result.spares {
+    every spare in offered { spares.is_safe(show, result.settings, mic, spare) }
+  }
 
   // A plan is called clean just when every combination keeps its distance in every scene.
   claim (result.verdict is :clean) == every scene in show.scenes {
@@ -56,7 +64,9 @@ pub fn make(show: Show, work: Size) -> Plan {
     :not_found
   }
 
-  Plan { verdict, settings, clashes: found }
+  offered =
+    List.filled_by(settings.size, mic => spares.pick(show, edit solver, settings, mic, spare_count))
+  Plan { verdict, settings, spares: offered, clashes: found }
 }
 
 fn are_allowed(show: Show, settings: [Hz]) -> Bool {

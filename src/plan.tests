@@ -3,7 +3,7 @@ import ./small_shows { model_channels, model_clashes, model_has_clean_plan, smal
 
 const even_trio = "permit: 600 to 700\nmic A: 606\nmic B: 607\nmic C: 608\n"
 
-fn verdict_for(text: Str) -> Verdict { make(show_file.parse(text), 100_000).verdict }
+fn verdict_for(text: Str) -> Verdict { make(show_file.parse(text), 100_000, 3).verdict }
 
 test "three microphones that meet only in pairs don't clash" {
   expect verdict_for("{even_trio}scene 1: A, B\nscene 2: B, C\nscene 3: A, C") == :clean
@@ -16,7 +16,7 @@ test "microphones that never meet can share their only channel" {
 
 test "whatever the effort, the plan agrees with the model" (seed: Int, work: u16) {
   small = small_show(seed)
-  plan = make(small, work)
+  plan = make(small, work, 3)
   for mic, setting in plan.settings { expect model_channels(small, mic).has(setting) }
   expect (plan.verdict is :clean) == model_clashes(small, plan.settings).is_empty()
   if plan.verdict is :impossible { expect not model_has_clean_plan(small) }

@@ -26,9 +26,19 @@ table headline(verdict: Verdict) -> Str {
 }
 
 fn settings_table(show: Show, plan: Plan) -> Text {
-  var rows: List<List<Text>> = [["Microphone", "Set to (MHz)"]]
-  for id, mic in show.mics { rows.push([mic.name, in_mhz(plan.settings[id])]) }
-  unicode.format_table(rows, [])
+  var rows: List<List<Text>> = [["Microphone", "Set to (MHz)", "Spares"]]
+  for id, mic in show.mics {
+    spares = plan.spares[id].map(spare => in_mhz(spare))
+    listed: Text = if spares.is_empty() { "-" } else { spares.join("  ") }
+    rows.push([mic.name, in_mhz(plan.settings[id]), listed])
+  }
+
+  var text = unicode.format_table(rows, [])
+  if plan.spares.any(offered => not offered.is_empty()) {
+    text.add("A spare is clear only while every other microphone stays on its setting.")
+  }
+
+  text
 }
 
 fn scene_table(show: Show, plan: Plan) -> Text {

@@ -3,7 +3,7 @@ import ./small_shows { small_show }
 
 fn report_for(text: Str) -> Text {
   parsed = show_file.parse("permit: 100 to 900\n{text}")
-  write(parsed, plan.make(parsed, 100_000))
+  write(parsed, plan.make(parsed, 100_000, 3))
 }
 
 test "a direct clash is listed once" {
@@ -43,7 +43,7 @@ fn value_of(terms: Str) -> Int {
 
 test "every clash is printed, with sums that add up" (seed: Int) {
   small = small_show(seed)
-  made = plan.make(small, 0)
+  made = plan.make(small, 0, 3)
   lines = write(small, made).lines().filter(line => line.starts_with("  ")).map(line => copy line)
   expect lines.size == 2 * Set.of(made.clashes.flat_map(in_scene => copy in_scene)).size
 

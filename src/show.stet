@@ -21,3 +21,7 @@ pub fn Show.mic_ids(self) -> List<MicId> { List.filled_by(@mics.size, mic => mic
 pub fn Show.allows(self, mic: MicId, setting: Hz) -> Bool {
   @mics[mic].tuning.has(setting) and @permitted.any(range => range.has(setting))
 }
+
+pub fn Show.knows_every_live_mic(self) -> Bool {
+  @scenes.all(scene => scene.live.all(mic => mic < @mics.size))
+}
