@@ -4,6 +4,7 @@ import ./anneal
 import ./backtrack
 import ./clashes { Combination, keep_their_distances }
 import ./frequency { Hz }
+import ./sharing
 import ./show { Show }
 import ./solver { Solver }
 import ./spares
@@ -52,7 +53,8 @@ pub fn make(show: Show, work: Size, spare_count: Size) -> Plan {
 
   var solver = Solver(show)
   outcome = backtrack.search(edit solver, work / 5)
-  settings = if outcome is :clean(found) { found } else { anneal.search(edit solver, work) }
+  var settings = if outcome is :clean(found) { found } else { anneal.search(edit solver, work) }
+  sharing.separate(show, edit solver, edit settings)
   if not are_allowed(show, settings) { panic("the search chose a channel that isn't allowed") }
 
   found = show.scenes.map(scene => clashes.among(scene.live, settings, show.distances))

@@ -5,6 +5,7 @@ import ./clashes { Combination }
 import ./frequency { in_khz, in_mhz }
 import ./mix { Mix }
 import ./plan { Plan, Verdict }
+import ./sharing
 import ./show { MicId, Show }
 
 pub fn write(show: Show, plan: Plan) -> Text {
@@ -13,6 +14,7 @@ pub fn write(show: Show, plan: Plan) -> Text {
     settings_table(show, plan),
     scene_table(show, plan),
     clash_list(show, plan),
+    reminders(show, plan),
     distance_list(show),
   ]
 
@@ -106,6 +108,24 @@ fn equation(show: Show, plan: Plan, clash: Combination) -> Text {
 
 fn labeled(show: Show, plan: Plan, mic: MicId) -> Text {
   "{show.mics[mic].name} ({in_mhz(plan.settings[mic])})"
+}
+
+// Points out where the plan relies on a microphone being off.
+fn reminders(show: Show, plan: Plan) -> Text {
+  var text = ""
+  for id, mic in show.mics {
+    if not show.scenes.any(scene => scene.live.has(id)) {
+      text.add("Note: {mic.name} is in no scene, so it wasn't checked against anything.\n")
+    }
+
+    names = sharing.sharers(show, plan.settings, id).map(other => copy show.mics[other].name)
+    if not names.is_empty() {
+      text.add("Note: {mic.name} takes turns on a channel with {names.join(", ")}.")
+      text.add(" Switch one off before the other goes on.\n")
+    }
+  }
+
+  text
 }
 
 fn distance_list(show: Show) -> Text {

@@ -25,6 +25,17 @@ test "says which checks are off" {
   expect report_for("mic A: 606\nscene S: A\ndistance 3a-2b: 0 kHz").contains("3a-2b not checked")
 }
 
+test "points out a shared channel, and a microphone that's in no scene" {
+  text = report_for("mic A: 606\nmic B: 606.2\nmic C: 700\nscene 1: A\nscene 2: B")
+  expect text.starts_with("CLEAN")
+  expect text.lines().filter(line => line.starts_with("Note")) == [
+    "Note: A takes turns on a channel with B. Switch one off before the other goes on.",
+    "Note: C is in no scene, so it wasn't checked against anything.",
+  ]
+
+  expect not report_for("mic A: 606\nmic B: 606.2\nscene 1: A, B").contains("Note")
+}
+
 fn hertz_in(text: Str) -> Int {
   frequency.read(text.trim_chars(ascii_set("()"))) else panic("expected a frequency")
 }

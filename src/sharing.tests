@@ -1,0 +1,21 @@
+import ./show_file
+import ./small_shows { model_channels, model_clashes, random_settings, small_show }
+
+test "microphones that never meet get their own channels if there's room" {
+  mics = "mic A: 606, 607\nmic B: 606, 607\nmic C: 606"
+  solos = show_file.parse("permit: 600 to 700\n{mics}\nscene 1: A\nscene 2: B\nscene 3: C")
+  var solver = Solver(solos), settings = List.filled(3, Hz(606_000_000))
+  separate(solos, edit solver, edit settings)
+  expect settings == [607_000_000, 606_000_000, 606_000_000]
+  expect sharers(solos, settings, 0).is_empty()
+  expect sharers(solos, settings, 1) == [2]
+}
+
+test "separating them never adds a clash" (seed: Int) {
+  small = small_show(seed)
+  var solver = Solver(small), settings = random_settings(small, seed)
+  before = model_clashes(small, settings)
+  separate(small, edit solver, edit settings)
+  expect model_clashes(small, settings).all(clash => before.has(clash))
+  for mic, setting in settings { expect model_channels(small, mic).has(setting) }
+}
