@@ -1,0 +1,34 @@
+#!/bin/sh
+# Runs the built program on a show that needs a real search, and checks its exit codes.
+set -eu
+
+expect_exit() {
+  expected=$1
+  shift
+  code=0
+  "$@" > out 2> err || code=$?
+  [ "$code" = "$expected" ] || { echo "$*: exit code $code, not $expected: $(cat err)"; exit 1; }
+}
+
+# Writes a show with $1 microphones that are all live, in one 8 MHz TV channel.
+crowd() {
+  echo 'permit: 606 to 614'
+  seq "$1" | sed 's/.*/mic M&: 606 to 630 step 25 kHz/'
+  echo "scene Finale: $(seq "$1" | sed 's/^/M/' | paste -s -d , -)"
+}
+
+crowd 12 > tight.show
+expect_exit 0 "$PROGRAM" tight.show
+grep -q '^CLEAN' out
+
+# Too many to fit. The same show always gets the same plan, and none is a direct clash.
+crowd 16 > crowded.show
+expect_exit 1 "$PROGRAM" --effort 1 crowded.show
+mv out first
+expect_exit 1 "$PROGRAM" --effort 1 - < crowded.show
+cmp first out
+grep -q '^NOT CLEAN: no clean plan was found' out
+if grep 'needs 350 kHz' out; then exit 1; fi
+
+expect_exit 2 "$PROGRAM" absent.show
+[ ! -c /dev/full ] || expect_exit 3 sh -c '"$PROGRAM" tight.show > /dev/full'
