@@ -19,3 +19,24 @@
 4. Every clash that remains is shown to me, with an equation that adds up.
 5. Moving one microphone to one of its spares never gives it a clash.
 6. I'm told that no clean plan exists only if that's so.
+
+## Other rules
+- A ghost isn't compared with its own sources, since that only repeats another check. For example,
+  2a-b is as far from a as b is.
+- A gap of exactly the required distance is far enough.
+- The same show and effort always get the same plan. Any change to the show may move every setting.
+  To hold a microphone still, give it that one channel.
+- Where clashes remain, the search avoids direct ones first, and then tries for the fewest ghosts.
+- Each clash is printed once, with all its scenes. One coincidence can hit several microphones, and
+  then it's a clash for each.
+- Microphones that are never live together may share a channel. The plan moves them apart where a
+  free channel allows, and prints a note for those that still share. A spare gets no such note.
+- A microphone that's in no scene gets a setting and a note. A scene may be empty.
+- Spares are at least the direct distance from their microphone's setting and from each other.
+- A unit's steps count up from the low end of its range, and the high end needn't be on a step.
+- Frequencies are exact to 1 Hz and go up to 3,000 GHz, where radio ends. Nothing is rounded.
+- Lines may come in any order, names ignore case, and `#` starts a comment anywhere. A permit may
+  have a label before its colon.
+- A show is refused, at its first mistake, if it has no permit, microphone or scene, if a microphone
+  has no permitted channel, or if a name is unknown or repeated. A decimal comma, as in 863,1, is
+  refused too, so that it can't be read as a list.
