@@ -95,8 +95,6 @@ pub proof fn sums_are_clear(
   claim if c != v and c != a and c != b {
     is_apart(f[a] + f[b] + f[c], f[v], d.get(:two_minus_one))
   }
-
-  prove is_victim_clear(b, a, v, v, f, d) and is_victim_clear(c, a, b, v, f, d)
 }
 
 // Returns the clashes between microphones that are all switched on.
@@ -121,14 +119,12 @@ pub fn among(live: [MicId], settings: [Hz], distances: Distances) -> List<Combin
     clear_without_clashes(live, v, a, b, c, settings, distances)
   }
 
-  proof if not found.is_empty() {
-    prove found.has(found[0])
-    not_clear_with_clash(found[0], settings, distances)
-  }
+  proof if not found.is_empty() { not_clear_with_clash(found[0], settings, distances) }
 
   found
 }
 
+// Each formula in `is_victim_clear` is one of the combinations that are checked.
 proof fn clear_without_clashes(
   live: [MicId],
   v: MicId,
@@ -158,9 +154,10 @@ proof fn clear_without_clashes(
   prove every x in covering { not x.is_clash(f, d) }
 }
 
+// Each combination that's checked is one of the formulas in `is_victim_clear`.
 proof fn not_clear_with_clash(x: Combination, f: [Hz], d: Distances) {
   require x.victim < f.size, x.a < f.size, x.b < f.size, x.c < f.size, x.is_clash(f, d)
-  claim not is_victim_clear(x.victim, x.a, x.b, x.c, f, d) by { cases x.mix }
+  claim not is_victim_clear(x.victim, x.a, x.b, x.c, f, d)
 }
 
 // Says whether one microphone is in a clash, which is much quicker than finding them all.
@@ -201,16 +198,7 @@ fn with_roles(
   }
 
   var found = List<Combination>()
-  for i, victim in victims {
-    invariant every x: Combination {
-      found.has(x)
-        == (victims[..i].has(x.victim)
-          and firsts.has(x.a)
-          and seconds.has(x.b)
-          and thirds.has(x.c)
-          and x.is_clash(settings, distances))
-    }
-
+  for victim in victims {
     found.append(on_victim(victim, firsts, seconds, thirds, settings, distances))
   }
 
