@@ -37,6 +37,6 @@
 - Frequencies are exact to 1 Hz and go up to 3,000 GHz, where radio ends. Nothing is rounded.
 - Lines may come in any order, names ignore case, and `#` starts a comment anywhere. A permit may
   have a label before its colon.
-- A show is refused, at its first mistake, if it has no permit, microphone or scene, if a microphone
+- A show is refused, one mistake at a time, if it has no permit, microphone or scene, if a microphone
   has no permitted channel, or if a name is unknown or repeated. A decimal comma, as in 863,1, is
   refused too, so that it can't be read as a list.

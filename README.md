@@ -7,7 +7,7 @@ scene. It prints the settings, spare channels, and the equation behind any clash
     stet release -o out/mics
     out/mics examples/musical.show
 
-`--effort N` searches for longer (10 by default, which is about five seconds at most), and
+`--effort N` searches for longer (10 by default, or about five seconds on a crowded show), and
 `--spares N` lists up to N spares for each microphone (3 by default). The exit code is 0 for a clean
 plan, 1 if clashes remain, 2 for a mistake in the show or the command, and 3 if output was lost.
 
