@@ -16,7 +16,11 @@ pub fn Run.has(self, frequency: Int) -> Bool {
 
 pub fn Run.count(self) -> Int { (@limit - @first) / @step + 1 }
 
-pub fn Run.channel(self, index: Int) -> Hz { @first + index * @step }
+pub fn Run.channel(self, index: Int) -> Hz {
+  claim if 0 <= index < @count() { @has(result) }
+
+  @first + index * @step
+}
 
 // Returns the channels that are inside `span`, or none if there aren't any.
 pub fn Run.within(self, span: Span) -> Run? {
@@ -53,23 +57,76 @@ pub fn Channels.within(self, spans: [Span]) -> Channels {
 
 // Returns the channels that are inside none of `spans`.
 pub fn Channels.without(self, take spans: List<Span>) -> Channels {
+  claim every frequency: Hz {
+    result.has(frequency) == (@has(frequency) and not covers(old spans, frequency))
+  }
+
   gaps = gaps_between(spans)
   var runs = List<Run>()
-  for run in @runs {
-    for gap in gaps[gaps.partition_point(each => each.high < run.first)..] {
-      if gap.low > run.limit { break }
-      if run.within(gap) is some(part) { runs.push(part) }
+  for at, run in @runs {
+    invariant every frequency: Hz {
+      runs.any(part => part.has(frequency))
+        == (@runs[..at].any(done => done.has(frequency)) and covers(gaps, frequency))
     }
+
+    run.add_parts(gaps, edit runs)
   }
 
   Channels { runs }
 }
 
+// Adds the parts of this run that are inside `gaps`.
+fn Run.add_parts(self, gaps: [Span], edit parts: List<Run>) {
+  proved require are_in_order(gaps)
+  claim every frequency: Hz {
+    parts.any(part => part.has(frequency))
+      == ((old parts).any(part => part.has(frequency))
+        or (@has(frequency) and covers(gaps, frequency)))
+  }
+
+  start = gaps.partition_point(gap => gap.high < @first)
+  for at in start..gaps.size {
+    invariant every frequency: Hz {
+      parts.any(part => part.has(frequency))
+        == ((old parts).any(part => part.has(frequency))
+          or (@has(frequency) and covers(gaps[..at], frequency)))
+    }
+
+    if gaps[at].low > @limit { break }
+    if @within(gaps[at]) is some(part) { parts.push(part) }
+  }
+}
+
+pub spec fn covers(spans: [Span], frequency: Int) -> Bool {
+  any span in spans { span.low <= frequency <= span.high }
+}
+
+spec fn are_in_order(spans: [Span]) -> Bool {
+  every later in 0..spans.size {
+    every at in 0..later {
+      spans[at].low <= spans[later].low and spans[at].high <= spans[later].high
+    }
+  }
+}
+
 // Returns the stretches that no span covers, lowest first.
 fn gaps_between(take spans: List<Span>) -> List<Span> {
+  claim are_in_order(result)
+  claim every frequency: Hz { covers(result, frequency) != covers(old spans, frequency) }
+
   spans.sort_by_int(span => span.low)
   var gaps = List<Span>(), low = 0
-  for span in spans {
+  for at, span in spans {
+    invariant are_in_order(gaps)
+    invariant every gap in gaps {
+      gap.low <= low and every later in spans[at..] { gap.high < later.low }
+    }
+
+    invariant every done in spans[..at] { done.high < low }
+    invariant every frequency: Hz {
+      (covers(gaps, frequency) or frequency >= low) != covers(spans[..at], frequency)
+    }
+
     if span.low > low { gaps.push(Span { low, high: span.low - 1 }) }
     low = max(low, span.high + 1)
   }
@@ -81,6 +138,9 @@ fn gaps_between(take spans: List<Span>) -> List<Span> {
 // Returns a span that has all the channels.
 pub fn Channels.bounds(self) -> Span {
   require not @is_empty()
+  claim every frequency: Hz {
+    if @has(frequency) { result.has(frequency) }
+  }
 
   var bounds = Span { low: @runs[0].first, high: @runs[0].limit }
   for run in @runs {
@@ -94,6 +154,7 @@ pub fn Channels.bounds(self) -> Span {
 // than `at_least` to one. The lowest wins a tie.
 pub fn Channels.farthest_from(self, points: [Hz], at_least: Int) -> Hz? {
   require not points.is_empty()
+  claim if result is some(channel) { @has(channel) }
 
   // The best channel of a run is at one of its ends, or beside the middle of two points.
   sorted = points.sorted()
