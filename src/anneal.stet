@@ -3,10 +3,11 @@
 
 import random
 import ./channels { Channels, Run }
+import ./equations { Exclusion }
 import ./frequency { Hz, Span }
 import ./mix { Mix }
 import ./show { MicId }
-import ./solver { Exclusion, Solver }
+import ./solver { Solver }
 
 // A ghost costs about as many points as the microphones that the same coincidence hits. Two
 // transmitters on top of each other make one of them useless, which is worse than any ghosts.

@@ -3,9 +3,10 @@
 // none.
 
 import ./channels { Channels }
+import ./equations { Exclusion }
 import ./frequency { Hz }
 import ./show { MicId }
-import ./solver { Exclusion, Solver }
+import ./solver { Solver }
 
 pub type Outcome = clean(List<Hz>) | impossible | gave_up
 

@@ -67,15 +67,52 @@ pub spec fn keep_their_distances(live: [MicId], f: [Hz], distances: Distances) -
 spec fn is_victim_clear(v: MicId, a: MicId, b: MicId, c: MicId, f: [Hz], d: Distances) -> Bool {
   if v == a or v == b or v == c { return true }
 
-  from_one = is_apart(f[a], f[v], d.get(:direct))
-    and is_apart(2 * f[a], f[v], d.get(:double))
-    and is_apart(3 * f[a], f[v], d.get(:triple))
-  from_two = is_apart(f[a] - f[b], f[v], d.get(:difference))
-    and is_apart(2 * f[a] - f[b], f[v], d.get(:twice_minus_one))
-    and is_apart(3 * f[a] - 2 * f[b], f[v], d.get(:fifth_order))
-  from_three = is_apart(f[a] + f[b] - f[c], f[v], d.get(:two_minus_one))
+  is_clear_of_one(f[v], f[a], d)
+    and (a == b or is_clear_of_two(f[v], f[a], f[b], d))
+    and (a == b or a == c or b == c or is_clear_of_three(f[v], f[a], f[b], f[c], d))
+}
 
-  from_one and (a == b or from_two) and (a == b or a == c or b == c or from_three)
+spec fn is_clear_of_one(v: Hz, a: Hz, d: Distances) -> Bool {
+  is_apart(a, v, d.get(:direct))
+    and is_apart(2 * a, v, d.get(:double))
+    and is_apart(3 * a, v, d.get(:triple))
+}
+
+spec fn is_clear_of_two(v: Hz, a: Hz, b: Hz, d: Distances) -> Bool {
+  is_apart(a - b, v, d.get(:difference))
+    and is_apart(2 * a - b, v, d.get(:twice_minus_one))
+    and is_apart(3 * a - 2 * b, v, d.get(:fifth_order))
+}
+
+spec fn is_clear_of_three(v: Hz, a: Hz, b: Hz, c: Hz, d: Distances) -> Bool {
+  is_apart(a + b - c, v, d.get(:two_minus_one))
+}
+
+// The same rule as the search sees it: no clash takes just these frequencies, in any roles.
+pub spec fn two_are_clear(w: Hz, x: Hz, d: Distances) -> Bool {
+  is_clear_of_one(w, x, d) and is_clear_of_one(x, w, d)
+}
+
+pub spec fn three_are_clear(w: Hz, x: Hz, y: Hz, d: Distances) -> Bool {
+  is_clear_of_two(w, x, y, d)
+    and is_clear_of_two(w, y, x, d)
+    and is_clear_of_two(x, w, y, d)
+    and is_clear_of_two(x, y, w, d)
+    and is_clear_of_two(y, w, x, d)
+    and is_clear_of_two(y, x, w, d)
+}
+
+pub spec fn four_are_clear(w: Hz, x: Hz, y: Hz, z: Hz, d: Distances) -> Bool {
+  is_clear_of_trio(w, x, y, z, d)
+    and is_clear_of_trio(x, w, y, z, d)
+    and is_clear_of_trio(y, w, x, z, d)
+    and is_clear_of_trio(z, w, x, y, d)
+}
+
+spec fn is_clear_of_trio(v: Hz, a: Hz, b: Hz, c: Hz, d: Distances) -> Bool {
+  is_clear_of_three(v, a, b, c, d)
+    and is_clear_of_three(v, a, c, b, d)
+    and is_clear_of_three(v, b, c, a, d)
 }
 
 // No mix is a plain sum, but a clean plan keeps those clear too.
