@@ -37,12 +37,16 @@ type Candidate { settings: List<Hz>, cost: Int }
 // Returns the cheapest plan that it meets by about the time that the solver's work reaches
 // `work_limit`.
 pub fn search(edit solver: Solver, work_limit: Int) -> List<Hz> {
+  claim solver.show == old solver.show and solver.show.allows_all(result)
+
   var useful_work = most_work_per_plan
   for each in solver.usable { useful_work *= F64(each.count()) }
   work_per_round = useful_work.to_int_clamped(0, max(work_limit - solver.work, 0)) / rounds
 
   var rng = random.new(1), best = cool(edit solver, work_per_round, edit rng)
   for _ in 1..rounds {
+    invariant solver.show == old solver.show and solver.show.allows_all(best.settings)
+
     if best.cost == 0 { break }
     found = cool(edit solver, work_per_round, edit rng)
     if found.cost < best.cost { best = found }
@@ -53,12 +57,18 @@ pub fn search(edit solver: Solver, work_limit: Int) -> List<Hz> {
 
 // Sets the microphones one at a time, starting with those that have the fewest channels.
 fn first_guess(edit solver: Solver, edit rng: random.Rng) -> Candidate {
+  claim solver.show == old solver.show and solver.show.allows_all(result.settings)
+
   var order: List<MicId> = List.filled_by(solver.usable.size, mic => mic)
   rng.shuffle(edit order)
   order.sort_by(mic => solver.usable[mic].count())
 
   var guess = Candidate { settings: List.filled(order.size, Hz(0)), cost: 0 }
+  prove every mic in 0..order.size { order.has(mic) }
   for at, mic in order {
+    invariant solver.show == old solver.show
+      and solver.show.allows_each(order[..at], guess.settings)
+
     prices = price_list(solver.exclusions(mic, order[..at], guess.settings))
     choice = choose(solver.usable[mic], prices, last_temperature, edit rng)
     guess.settings[mic] = choice
@@ -70,11 +80,16 @@ fn first_guess(edit solver: Solver, edit rng: random.Rng) -> Candidate {
 
 // Runs one round, of about `work` steps, and returns the cheapest plan in it.
 fn cool(edit solver: Solver, work: Int, edit rng: random.Rng) -> Candidate {
+  claim solver.show == old solver.show and solver.show.allows_all(result.settings)
+
   start = solver.work
   var current = first_guess(edit solver, edit rng), best = copy current
   everyone: List<MicId> = List.filled_by(current.settings.size, mic => mic)
 
   while best.cost > 0 and solver.work - start < work {
+    invariant solver.show == old solver.show
+    invariant solver.show.allows_all(current.settings) and solver.show.allows_all(best.settings)
+
     progress = F64(solver.work - start) / F64(work)
     temperature = first_temperature * (last_temperature / first_temperature).pow(progress)
 
@@ -130,9 +145,15 @@ fn cost_at(prices: [Price], channel: Hz) -> Int { prices_from(prices, channel)[0
 
 // Picks a channel at random. One that costs `temperature` more than another is e times less likely.
 fn choose(usable: Channels, prices: [Price], temperature: F64, edit rng: random.Rng) -> Hz {
+  claim usable.has(result)
+
   var offers = List<(Run, Int)>(), least = Int.max_value()
   for run in usable.runs {
+    invariant every offer in offers { usable.includes(offer.0) }
+
     for price in prices_from(prices, run.first) {
+      invariant every offer in offers { usable.includes(offer.0) }
+
       if price.span.low > run.limit { break }
       is_hopeless = F64(price.cost - least) > 15.0 * temperature
       if not is_hopeless and run.within(price.span) is some(part) {

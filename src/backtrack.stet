@@ -5,7 +5,8 @@
 import ./channels { Channels }
 import ./equations { Exclusion }
 import ./frequency { Hz }
-import ./show { MicId }
+import ./groups { agree_on, are_different }
+import ./show { MicId, Show }
 import ./solver { Solver }
 
 pub type Outcome = clean(List<Hz>) | impossible | gave_up
@@ -16,8 +17,32 @@ type Waiting { mic: MicId, free: Channels }
 // Only the settings of the microphones in `placed` mean anything.
 type Attempt { settings: List<Hz>, placed: List<MicId>, work_limit: Int }
 
+// Each microphone is either placed or waiting, and only on channels that it's allowed.
+spec fn Attempt.is_sound(self, show: Show, waiting: [Waiting]) -> Bool {
+  show.allows_each(@placed, @settings)
+    and are_allowed(show, waiting)
+    and are_all_mics(show, @placed + mics_of(waiting))
+}
+
+spec fn are_allowed(show: Show, waiting: [Waiting]) -> Bool {
+  every each in waiting {
+    each.mic < show.mics.size and every x: Hz {
+      if each.free.has(x) { show.allows(each.mic, x) }
+    }
+  }
+}
+
+spec fn mics_of(waiting: [Waiting]) -> [MicId] { waiting.map(each => each.mic) }
+
+spec fn are_all_mics(show: Show, mics: [MicId]) -> Bool {
+  are_different(mics) and every mic in 0..show.mics.size { mics.has(mic) }
+}
+
 // Gives up once the solver's work has passed `work_limit`.
 pub fn search(edit solver: Solver, work_limit: Int) -> Outcome {
+  claim solver.show == old solver.show
+  claim if result is :clean(settings) { solver.show.allows_all(settings) }
+
   count = solver.usable.size
   var attempt = Attempt { settings: List.filled(count, Hz(0)), placed: [], work_limit }
   attempt.complete(
@@ -27,11 +52,25 @@ pub fn search(edit solver: Solver, work_limit: Int) -> Outcome {
 }
 
 fn Attempt.complete(edit self, take waiting: List<Waiting>, edit solver: Solver) -> Outcome {
+  proved require @is_sound(solver.show, waiting)
+  claim solver.show == old solver.show
+  claim if result is :clean(settings) { solver.show.allows_all(settings) }
+  claim if result is :impossible {
+    @placed == old @placed and agree_on(@placed, @settings, old @settings)
+  }
+
   tightest = waiting.find_min_by(each => each.free.count()) else return :clean(@settings)
   next = waiting.remove(tightest)
 
+  prove are_all_mics(solver.show, @placed + [next.mic] + mics_of(waiting))
   for run in next.free.runs {
+    invariant solver.show == old solver.show
+    invariant @placed == old @placed and agree_on(@placed, @settings, old @settings)
+
     for index in 0..run.count() {
+      invariant solver.show == old solver.show
+      invariant @placed == old @placed and agree_on(@placed, @settings, old @settings)
+
       if solver.work > @work_limit { return :gave_up }
       @settings[next.mic] = run.channel(index)
       rest = @narrowed(waiting, next.mic, edit solver) else continue
@@ -54,8 +93,18 @@ fn Attempt.narrowed(
   newest: MicId,
   edit solver: Solver,
 ) -> List<Waiting>? {
+  proved require solver.show.allows_each(@placed + [newest], @settings),
+    are_allowed(solver.show, waiting)
+  claim solver.show == old solver.show
+  claim if result is some(rest) {
+    mics_of(rest) == mics_of(waiting) and are_allowed(solver.show, rest)
+  }
+
   var rest = List<Waiting>()
-  for each in waiting {
+  for at, each in waiting {
+    invariant solver.show == old solver.show
+    invariant mics_of(rest) == mics_of(waiting[..at]) and are_allowed(solver.show, rest)
+
     var exclusions = List<Exclusion>()
     solver.add_exclusions(each.mic, newest, @placed, @settings, edit exclusions)
     solver.work += each.free.runs.size

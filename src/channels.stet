@@ -41,6 +41,12 @@ pub data Channels { runs: List<Run> }
 
 pub fn Channels.has(self, frequency: Int) -> Bool { @runs.any(run => run.has(frequency)) }
 
+pub spec fn Channels.includes(self, run: Run) -> Bool {
+  every frequency: Hz {
+    if run.has(frequency) { @has(frequency) }
+  }
+}
+
 pub fn Channels.is_empty(self) -> Bool { @runs.is_empty() }
 
 // A channel that's in two runs counts twice.

@@ -90,10 +90,12 @@ spec fn is_clear_of_three(v: Hz, a: Hz, b: Hz, c: Hz, d: Distances) -> Bool {
 
 // The same rule as the search sees it: no clash takes just these frequencies, in any roles.
 pub spec fn two_are_clear(w: Hz, x: Hz, d: Distances) -> Bool {
+  opaque
   is_clear_of_one(w, x, d) and is_clear_of_one(x, w, d)
 }
 
 pub spec fn three_are_clear(w: Hz, x: Hz, y: Hz, d: Distances) -> Bool {
+  opaque
   is_clear_of_two(w, x, y, d)
     and is_clear_of_two(w, y, x, d)
     and is_clear_of_two(x, w, y, d)
@@ -103,6 +105,7 @@ pub spec fn three_are_clear(w: Hz, x: Hz, y: Hz, d: Distances) -> Bool {
 }
 
 pub spec fn four_are_clear(w: Hz, x: Hz, y: Hz, z: Hz, d: Distances) -> Bool {
+  opaque
   is_clear_of_trio(w, x, y, z, d)
     and is_clear_of_trio(x, w, y, z, d)
     and is_clear_of_trio(y, w, x, z, d)

@@ -7,8 +7,13 @@ import ./solver { Solver }
 
 // Moves each microphone that's close to another onto a free channel of its own, if it has one.
 pub fn separate(show: Show, edit solver: Solver, edit settings: List<Hz>) {
+  proved require solver.show == show, show.allows_all(settings)
+  claim solver.show == show and show.allows_all(settings)
+
   spacing = show.distances.get(:direct)
   for mic in show.mic_ids() {
+    invariant solver.show == show and show.allows_all(settings)
+
     others = settings[..mic] + settings[mic + 1..]
     if others.all(other => (other - settings[mic]).abs() >= spacing) { continue }
 

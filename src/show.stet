@@ -19,7 +19,27 @@ pub fn Show.mic_ids(self) -> List<MicId> { List.filled_by(@mics.size, mic => mic
 
 // Says whether a frequency is on a microphone's tuning steps and inside a permitted range.
 pub fn Show.allows(self, mic: MicId, setting: Hz) -> Bool {
+  require mic < @mics.size
+  claim never panics
+
   @mics[mic].tuning.has(setting) and @permitted.any(range => range.has(setting))
+}
+
+pub spec fn Show.allows_all(self, settings: [Hz]) -> Bool {
+  settings.size == @mics.size and every mic, setting in settings { @allows(mic, setting) }
+}
+
+// Says whether there's a place for every microphone's setting, and those of `mics` are allowed.
+pub spec fn Show.allows_each(self, mics: [MicId], settings: [Hz]) -> Bool {
+  settings.size == @mics.size
+    and every mic in mics { mic < @mics.size and @allows(mic, settings[mic]) }
+}
+
+// Says whether one scene has all of these microphones live. They needn't be different.
+pub spec fn Show.has_together(self, a: MicId, b: MicId, c: MicId, d: MicId) -> Bool {
+  any scene in @scenes {
+    scene.live.has(a) and scene.live.has(b) and scene.live.has(c) and scene.live.has(d)
+  }
 }
 
 pub fn Show.knows_every_live_mic(self) -> Bool {

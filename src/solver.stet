@@ -1,11 +1,13 @@
 // Solves for the channels that each combination rules out.
 
 import ./channels { Channels }
-import ./equations { Equations, Exclusion }
+import ./equations { Equations, Exclusion, rule_out }
 import ./frequency { Hz, Span }
+import ./groups { fits, fits_newest, fits_trio, apart_means_fit }
 import ./show { MicId, Show }
 
 pub type Solver {
+  pub readonly show: ProofOnly<Show>,
   pub readonly usable: List<Channels>,  // for each microphone
   bounds: List<Span>,                   // of each microphone's usable channels
   scenes_of: List<List<Int>>,           // for each microphone
@@ -16,14 +18,38 @@ pub type Solver {
   // a show gets the same plan on a fast machine and a slow one.
   pub work: Int = 0,
 }
+  // Everything that it keeps is true of the show.
+  claim @usable.size == @show.mics.size and @bounds.size == @show.mics.size
+  claim @scenes_of.size == @show.mics.size and @is_live.size == @show.mics.size
+  claim @equations.distances == @show.distances
+  claim every mic in 0..@usable.size {
+    every x: Hz { @usable[mic].has(x) == @show.allows(mic, x) }
+  }
+  claim every mic in 0..@usable.size {
+    every x: Hz {
+      if @usable[mic].has(x) { @bounds[mic].has(x) and @equations.band.has(x) }
+    }
+  }
+  claim every mic, is_in in @is_live {
+    is_in.size == @show.scenes.size
+      and every at, scene in @show.scenes { is_in[at] == scene.live.has(mic) }
+  }
+  claim every mic, scenes in @scenes_of {
+    every at: Int {
+      scenes.has(at) == (0 <= at < @show.scenes.size and @show.scenes[at].live.has(mic))
+    }
+  }
 
 // Every microphone has to have a usable channel.
 pub fn Solver.new(show: Show) -> Solver {
+  claim result.show == show
+
   usable = List.filled_by(show.mics.size, mic => show.usable_channels(mic))
   band = Channels { runs: usable.flat_map(each => each.runs) }.bounds()
   is_live = List.filled_by(show.mics.size, mic => show.scenes.map(scene => scene.live.has(mic)))
   scenes = List.filled_by(show.scenes.size, scene => scene)
   Solver {
+    show: proof_only(show),
     bounds: usable.map(each => each.bounds()),
     usable,
     scenes_of: is_live.map(is_in => scenes.filter(scene => is_in[scene])),
@@ -39,9 +65,24 @@ pub fn Solver.exclusions(
   others: [MicId],
   settings: [Hz],
 ) -> List<Exclusion> {
+  proved require mic < @usable.size, @show.allows_each(others, settings)
+  claim @show == old @show
+  claim every x: Hz {
+    if @show.allows(mic, x) {
+      rule_out(result, x) != fits(@show, mic, x, others.filter(other => other != mic), settings)
+    }
+  }
+
   placed = others.filter(other => other != mic)
   var found = List<Exclusion>()
   for at, newest in placed {
+    invariant @show == old @show
+    invariant every x: Hz {
+      if @show.allows(mic, x) {
+        rule_out(found, x) != fits(@show, mic, x, placed[..at], settings)
+      }
+    }
+
     @add_exclusions(mic, newest, placed[..at], settings, edit found)
   }
 
@@ -57,34 +98,93 @@ pub fn Solver.add_exclusions(
   settings: [Hz],
   edit found: List<Exclusion>,
 ) {
-  pair_scenes = @scenes_of[mic].filter(scene => @is_live[newest][scene])
-  @work += 1 + @scenes_of[mic].size
-  if pair_scenes.is_empty() { return }
-  found_before = found.size
-  bounds = @bounds[mic]
-  @equations.solve_two(settings[newest], bounds, edit found)
-
-  for at, second in earlier {
-    trio_scenes = pair_scenes.filter(scene => @is_live[second][scene])
-    @work += 1 + pair_scenes.size
-    if trio_scenes.is_empty() { continue }
-    @work += at
-    @equations.solve_three(settings[newest], settings[second], bounds, edit found)
-
-    for third in earlier[..at] {
-      if trio_scenes.any(scene => @is_live[third][scene]) {
-        @equations.solve_four(
-          settings[newest],
-          settings[second],
-          settings[third],
-          bounds,
-          edit found,
-        )
-      }
+  proved require mic < @usable.size,
+    @show.allows_each([newest], settings),
+    @show.allows_each(earlier, settings)
+  claim @show == old @show
+  claim every x: Hz {
+    if @show.allows(mic, x) {
+      rule_out(found, x)
+        == (rule_out(old found, x) or not fits_newest(@show, mic, x, newest, earlier, settings))
     }
   }
 
+  pair_scenes = @scenes_of[mic].filter(scene => @is_live[newest][scene])
+  prove are_scenes_with(@show, pair_scenes, mic, newest, newest)
+  @work += 1 + @scenes_of[mic].size
+  if pair_scenes.is_empty() {
+    proof apart_means_fit(@show, mic, newest, earlier, settings)
+    return
+  }
+
+  prove @show.has_together(mic, newest, newest, newest) by { prove pair_scenes.has(pair_scenes[0]) }
+  found_before = found.size
+  @equations.solve_two(settings[newest], @bounds[mic], edit found)
+
+  for at, second in earlier {
+    invariant every x: Hz {
+      if @show.allows(mic, x) {
+        rule_out(found, x)
+          == (rule_out(old found, x)
+            or not fits_newest(@show, mic, x, newest, earlier[..at], settings))
+      }
+    }
+
+    trio_scenes = pair_scenes.filter(scene => @is_live[second][scene])
+    prove are_scenes_with(@show, trio_scenes, mic, newest, second)
+    @work += 1 + pair_scenes.size
+    if not trio_scenes.is_empty() { @work += at }
+    @add_for_trio(mic, newest, second, trio_scenes, earlier[..at], settings, edit found)
+  }
+
   @work += work_per_exclusion * (found.size - found_before)
+}
+
+// Adds what's ruled out for `mic` by p and q together, and by those two with each of `earlier`.
+fn Solver.add_for_trio(
+  self,
+  mic: MicId,
+  p: MicId,
+  q: MicId,
+  trio_scenes: [Int],
+  earlier: [MicId],
+  settings: [Hz],
+  edit found: List<Exclusion>,
+) {
+  proved require mic < @usable.size,
+    @show.allows_each([p, q], settings),
+    @show.allows_each(earlier, settings)
+  proved require are_scenes_with(@show, trio_scenes, mic, p, q)
+  claim every x: Hz {
+    if @show.allows(mic, x) {
+      rule_out(found, x)
+        == (rule_out(old found, x) or not fits_trio(@show, mic, x, p, q, earlier, settings))
+    }
+  }
+
+  if trio_scenes.is_empty() { return }
+  prove @show.has_together(mic, p, q, q) by { prove trio_scenes.has(trio_scenes[0]) }
+  bounds = @bounds[mic]
+  @equations.solve_three(settings[p], settings[q], bounds, edit found)
+  for at, r in earlier {
+    invariant every x: Hz {
+      if @show.allows(mic, x) {
+        rule_out(found, x)
+          == (rule_out(old found, x) or not fits_trio(@show, mic, x, p, q, earlier[..at], settings))
+      }
+    }
+
+    prove trio_scenes.any(scene => @is_live[r][scene]) == @show.has_together(mic, p, q, r)
+    if trio_scenes.any(scene => @is_live[r][scene]) {
+      @equations.solve_four(settings[p], settings[q], settings[r], bounds, edit found)
+    }
+  }
+}
+
+spec fn are_scenes_with(show: Show, scenes: [Int], a: MicId, b: MicId, c: MicId) -> Bool {
+  (every at in scenes { 0 <= at < show.scenes.size }) and every at, scene in show.scenes {
+    scenes.has(at) == (scene.live.has(a) and scene.live.has(b) and scene.live.has(c))
+  }
 }
 
 // Every caller goes on to sort the exclusions, which takes longer than finding them.
@@ -92,6 +192,14 @@ const work_per_exclusion = 8
 
 // Returns the channels that `mic` can use with no clash, while `others` keep their settings.
 pub fn Solver.free_channels(edit self, mic: MicId, others: [MicId], settings: [Hz]) -> Channels {
+  proved require mic < @usable.size, @show.allows_each(others, settings)
+  claim @show == old @show
+  claim every x: Hz {
+    result.has(x)
+      == (@show.allows(mic, x)
+        and fits(@show, mic, x, others.filter(other => other != mic), settings))
+  }
+
   spans = @exclusions(mic, others, settings).map(exclusion => exclusion.span)
   @usable[mic].without(spans)
 }

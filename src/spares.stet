@@ -19,6 +19,8 @@ pub spec fn is_safe(show: Show, settings: [Hz], mic: MicId, spare: Hz) -> Bool {
 // since whatever spoils one channel tends to spoil its neighbors.
 pub fn pick(show: Show, edit solver: Solver, settings: [Hz], mic: MicId, count: Size) -> List<Hz> {
   require show.knows_every_live_mic(), mic < settings.size, settings.size == show.mics.size
+  proved require solver.show == show, show.allows_all(settings)
+  claim solver.show == show
   claim every spare in result { is_safe(show, settings, mic, spare) }
 
   free = solver.free_channels(mic, show.mic_ids(), settings)
