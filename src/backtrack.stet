@@ -3,9 +3,10 @@
 // none.
 
 import ./channels { Channels }
+import ./clashes { is_clean_plan }
 import ./equations { Exclusion }
 import ./frequency { Hz }
-import ./groups { agree_on, are_different }
+import ./groups { agree_on, are_different, clean_plan_fits }
 import ./show { MicId, Show }
 import ./solver { Solver }
 
@@ -38,10 +39,23 @@ spec fn are_all_mics(show: Show, mics: [MicId]) -> Bool {
   are_different(mics) and every mic in 0..show.mics.size { mics.has(mic) }
 }
 
+// Says whether `plan` is clean, and keeps the settings that have been placed.
+spec fn Attempt.leads_to(self, show: Show, plan: [Hz]) -> Bool {
+  is_clean_plan(show, plan) and agree_on(@placed, plan, @settings)
+}
+
+// Says whether each waiting microphone still has the channel that `plan` gives it.
+spec fn still_allow(waiting: [Waiting], plan: [Hz]) -> Bool {
+  every each in waiting { each.mic < plan.size and each.free.has(plan[each.mic]) }
+}
+
 // Gives up once the solver's work has passed `work_limit`.
 pub fn search(edit solver: Solver, work_limit: Int) -> Outcome {
   claim solver.show == old solver.show
   claim if result is :clean(settings) { solver.show.allows_all(settings) }
+  claim if result is :impossible {
+    every plan: List<Hz> { not is_clean_plan(solver.show, plan) }
+  }
 
   count = solver.usable.size
   var attempt = Attempt { settings: List.filled(count, Hz(0)), placed: [], work_limit }
@@ -59,15 +73,36 @@ fn Attempt.complete(edit self, take waiting: List<Waiting>, edit solver: Solver)
     @placed == old @placed and agree_on(@placed, @settings, old @settings)
   }
 
+  claim if result is :impossible {
+    every plan: List<Hz> {
+      not ((old self).leads_to(solver.show, plan) and still_allow(old waiting, plan))
+    }
+  }
+
+  spec (start, all_waiting) = (self, waiting)
   tightest = waiting.find_min_by(each => each.free.count()) else return :clean(@settings)
   next = waiting.remove(tightest)
 
   prove are_all_mics(solver.show, @placed + [next.mic] + mics_of(waiting))
-  for run in next.free.runs {
+  for at, run in next.free.runs {
+    invariant every plan: List<Hz> {
+      if start.leads_to(solver.show, plan) and still_allow(all_waiting, plan) {
+        not next.free.runs[..at].any(done => done.has(plan[next.mic]))
+      }
+    }
+
     invariant solver.show == old solver.show
     invariant @placed == old @placed and agree_on(@placed, @settings, old @settings)
 
     for index in 0..run.count() {
+      invariant every plan: List<Hz> {
+        if start.leads_to(solver.show, plan)
+            and still_allow(all_waiting, plan)
+            and run.has(plan[next.mic]) {
+          plan[next.mic] >= run.first + index * run.step
+        }
+      }
+
       invariant solver.show == old solver.show
       invariant @placed == old @placed and agree_on(@placed, @settings, old @settings)
 
@@ -100,15 +135,41 @@ fn Attempt.narrowed(
     mics_of(rest) == mics_of(waiting) and are_allowed(solver.show, rest)
   }
 
+  proved require are_different(@placed + [newest] + mics_of(waiting))
+  claim every plan: List<Hz> {
+    if @leads_to(solver.show, plan)
+        and plan[newest] == @settings[newest]
+        and still_allow(waiting, plan) {
+      result is some(rest) and still_allow(rest, plan)
+    }
+  }
+
   var rest = List<Waiting>()
   for at, each in waiting {
     invariant solver.show == old solver.show
     invariant mics_of(rest) == mics_of(waiting[..at]) and are_allowed(solver.show, rest)
+    invariant every plan: List<Hz> {
+      if @leads_to(solver.show, plan)
+          and plan[newest] == @settings[newest]
+          and still_allow(waiting, plan) {
+        still_allow(rest, plan)
+      }
+    }
 
     var exclusions = List<Exclusion>()
     solver.add_exclusions(each.mic, newest, @placed, @settings, edit exclusions)
     solver.work += each.free.runs.size
     free = each.free.without(exclusions.map(exclusion => exclusion.span))
+    prove every plan: List<Hz> {
+      if @leads_to(solver.show, plan)
+          and plan[newest] == @settings[newest]
+          and still_allow(waiting, plan) {
+        free.has(plan[each.mic])
+      }
+    } by {
+      clean_plan_fits(solver.show, plan, each.mic, newest, @placed, @settings)
+    }
+
     if free.is_empty() { return none }
     rest.push(Waiting { mic: each.mic, free })
   }

@@ -3,7 +3,7 @@
 
 import ./frequency { Hz }
 import ./mix { Distances, Mix }
-import ./show { MicId }
+import ./show { MicId, Show }
 
 // The signal that the sources a, b and c make, set against one more microphone, the victim. A mix
 // with fewer than three sources repeats its last one.
@@ -62,6 +62,12 @@ pub spec fn keep_their_distances(live: [MicId], f: [Hz], distances: Distances) -
       }
     }
   }
+}
+
+// What the technician is after: every setting is allowed, and every scene is clean.
+pub spec fn is_clean_plan(show: Show, f: [Hz]) -> Bool {
+  show.allows_all(f)
+    and every scene in show.scenes { keep_their_distances(scene.live, f, show.distances) }
 }
 
 spec fn is_victim_clear(v: MicId, a: MicId, b: MicId, c: MicId, f: [Hz], d: Distances) -> Bool {

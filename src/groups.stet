@@ -1,8 +1,11 @@
 // The search sets one microphone at a time, and looks at the groups of two, three and four that it
 // completes. This module is only for proofs, and ties that view to what "clean" means.
 
-import ./clashes { four_are_clear, three_are_clear, two_are_clear }
+import ./clashes {
+  four_are_clear, is_clean_plan, keep_their_distances, three_are_clear, two_are_clear,
+}
 import ./frequency { Hz }
+import ./mix { Distances }
 import ./show { MicId, Show }
 
 // Says whether `mic`, on the frequency x, is clear in every group that it forms with `others`.
@@ -64,4 +67,63 @@ pub spec fn are_different(mics: [MicId]) -> Bool {
 // Says whether two plans give each of `mics` the same setting.
 pub spec fn agree_on(mics: [MicId], f: [Hz], g: [Hz]) -> Bool {
   f.size == g.size and every mic in mics { mic < f.size and f[mic] == g[mic] }
+}
+
+// A clean plan is never ruled out by some of its own settings.
+pub proof fn clean_plan_fits(
+  show: Show,
+  plan: [Hz],
+  mic: MicId,
+  newest: MicId,
+  earlier: [MicId],
+  f: [Hz],
+) {
+  require is_clean_plan(show, plan),
+    mic < plan.size,
+    show.allows_each(earlier, f),
+    agree_on(earlier + [newest], plan, f)
+  require are_different(earlier), not earlier.has(newest), not earlier.has(mic), mic != newest
+  claim fits_newest(show, mic, plan[mic], newest, earlier, f)
+
+  prove every scene in show.scenes {
+    every q in [newest] + earlier {
+      every r in [newest] + earlier {
+        groups_are_clear(scene.live, mic, newest, q, r, plan, show.distances)
+      }
+    }
+  } by {
+    clean_scene_has_clear_groups(scene.live, mic, newest, q, r, plan, show.distances)
+  }
+}
+
+spec fn groups_are_clear(
+  live: [MicId],
+  m: MicId,
+  p: MicId,
+  q: MicId,
+  r: MicId,
+  f: [Hz],
+  d: Distances,
+) -> Bool {
+  require m < f.size, p < f.size, q < f.size, r < f.size
+
+  is_pair = live.has(m) and live.has(p) and m != p
+  is_trio = is_pair and live.has(q) and q != m and q != p
+  is_four = is_trio and live.has(r) and r != m and r != p and r != q
+  (not is_pair or two_are_clear(f[m], f[p], d))
+    and (not is_trio or three_are_clear(f[m], f[p], f[q], d))
+    and (not is_four or four_are_clear(f[m], f[p], f[q], f[r], d))
+}
+
+proof fn clean_scene_has_clear_groups(
+  live: [MicId],
+  m: MicId,
+  p: MicId,
+  q: MicId,
+  r: MicId,
+  f: [Hz],
+  d: Distances,
+) {
+  require keep_their_distances(live, f, d), m < f.size, p < f.size, q < f.size, r < f.size
+  claim groups_are_clear(live, m, p, q, r, f, d)
 }

@@ -2,7 +2,7 @@
 
 import ./anneal
 import ./backtrack
-import ./clashes { Combination, keep_their_distances }
+import ./clashes { Combination, is_clean_plan, keep_their_distances }
 import ./frequency { Hz }
 import ./sharing
 import ./show { Show }
@@ -40,6 +40,11 @@ pub fn make(show: Show, work: Size, spare_count: Size) -> Plan {
   // A plan is called clean just when every combination keeps its distance in every scene.
   claim (result.verdict is :clean) == every scene in show.scenes {
     keep_their_distances(scene.live, result.settings, show.distances)
+  }
+
+  // No clean plan is said to exist only if no choice of allowed settings is clean.
+  claim if result.verdict is :impossible {
+    every settings: List<Hz> { not is_clean_plan(show, settings) }
   }
 
   // A scene lists all the clashes between its live microphones, and blames no others.
