@@ -209,10 +209,8 @@ proof fn not_clear_with_clash(x: Combination, f: [Hz], d: Distances) {
 // Says whether one microphone is in a clash, which is much quicker than finding them all.
 pub fn involve(mic: MicId, live: [MicId], settings: [Hz], distances: Distances) -> Bool {
   proved require all_have_settings(live, settings)
-  claim if not result {
-    every x: Combination {
-      if x.involves(mic) and x.is_among(live) { not x.is_clash(settings, distances) }
-    }
+  claim result != every x: Combination {
+    if x.involves(mic) and x.is_among(live) { not x.is_clash(settings, distances) }
   }
 
   if not live.has(mic) { return false }
@@ -220,6 +218,13 @@ pub fn involve(mic: MicId, live: [MicId], settings: [Hz], distances: Distances) 
     + with_roles(live, [mic], live, live, settings, distances)
     + with_roles(live, live, [mic], live, settings, distances)
     + with_roles(live, live, live, [mic], settings, distances)
+  prove if not found.is_empty() {
+    found.has(found[0])
+      and found[0].involves(mic)
+      and found[0].is_among(live)
+      and found[0].is_clash(settings, distances)
+  }
+
   not found.is_empty()
 }
 

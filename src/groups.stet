@@ -2,7 +2,7 @@
 // completes. This module is only for proofs, and ties that view to what "clean" means.
 
 import ./clashes {
-  four_are_clear, is_clean_plan, keep_their_distances, three_are_clear, two_are_clear,
+  Combination, four_are_clear, is_clean_plan, keep_their_distances, three_are_clear, two_are_clear,
 }
 import ./frequency { Hz }
 import ./mix { Distances }
@@ -126,4 +126,89 @@ proof fn clean_scene_has_clear_groups(
 ) {
   require keep_their_distances(live, f, d), m < f.size, p < f.size, q < f.size, r < f.size
   claim groups_are_clear(live, m, p, q, r, f, d)
+}
+
+// A microphone that fits with all the others is in no clash. `plan` has it on its new frequency.
+pub proof fn what_fits_is_in_no_clash(
+  show: Show,
+  live: [MicId],
+  mic: MicId,
+  others: [MicId],
+  f: [Hz],
+  plan: [Hz],
+  x: Combination,
+) {
+  require fits_in_scene(show, live, mic, others, f, plan)
+  claim if x.involves(mic) and x.is_among(live) { not x.is_clash(plan, show.distances) }
+
+  if x.involves(mic) and x.is_among(live) {
+    // The microphone is in one of four roles.
+    fit_groups_are_clear(show, live, mic, x.a, x.b, x.c, others, f, plan)
+    fit_groups_are_clear(show, live, mic, x.victim, x.b, x.c, others, f, plan)
+    fit_groups_are_clear(show, live, mic, x.victim, x.a, x.c, others, f, plan)
+    fit_groups_are_clear(show, live, mic, x.victim, x.a, x.b, others, f, plan)
+    clear_groups_have_no_clash(live, mic, x, plan, show.distances)
+  }
+}
+
+pub spec fn fits_in_scene(
+  show: Show,
+  live: [MicId],
+  mic: MicId,
+  others: [MicId],
+  f: [Hz],
+  plan: [Hz],
+) -> Bool {
+  show.allows_each(others, f)
+    and agree_on(others, f, plan)
+    and mic < plan.size
+    and fits(show, mic, plan[mic], others, f)
+    and (any scene in show.scenes { scene.live == live })
+    and every each in live { each == mic or others.has(each) }
+}
+
+proof fn clear_groups_have_no_clash(
+  live: [MicId],
+  mic: MicId,
+  x: Combination,
+  f: [Hz],
+  d: Distances,
+) {
+  require x.involves(mic),
+    x.is_among(live),
+    x.a < f.size,
+    x.b < f.size,
+    x.c < f.size,
+    x.victim < f.size
+  require groups_are_clear(live, mic, x.a, x.b, x.c, f, d),
+    groups_are_clear(live, mic, x.victim, x.b, x.c, f, d)
+  require groups_are_clear(live, mic, x.victim, x.a, x.c, f, d),
+    groups_are_clear(live, mic, x.victim, x.a, x.b, f, d)
+  claim not x.is_clash(f, d)
+}
+
+proof fn fit_groups_are_clear(
+  show: Show,
+  live: [MicId],
+  mic: MicId,
+  p: MicId,
+  q: MicId,
+  r: MicId,
+  others: [MicId],
+  f: [Hz],
+  plan: [Hz],
+) {
+  require fits_in_scene(show, live, mic, others, f, plan), live.has(p), live.has(q), live.has(r)
+  claim groups_are_clear(live, mic, p, q, r, plan, show.distances)
+
+  order_is_ignored(plan[mic], plan[p], plan[q], plan[r], show.distances)
+}
+
+proof fn order_is_ignored(x: Hz, p: Hz, q: Hz, r: Hz, d: Distances) {
+  claim three_are_clear(x, p, q, d) == three_are_clear(x, q, p, d)
+  claim four_are_clear(x, p, q, r, d) == four_are_clear(x, p, r, q, d)
+  claim four_are_clear(x, p, q, r, d) == four_are_clear(x, q, p, r, d)
+  claim four_are_clear(x, p, q, r, d) == four_are_clear(x, q, r, p, d)
+  claim four_are_clear(x, p, q, r, d) == four_are_clear(x, r, p, q, d)
+  claim four_are_clear(x, p, q, r, d) == four_are_clear(x, r, q, p, d)
 }

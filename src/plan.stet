@@ -56,11 +56,15 @@ pub fn make(show: Show, work: Size, spare_count: Size) -> Plan {
     }
   }
 
+  // The settings and spares are checked too, and neither check ever stops a run.
+  claim stop_for_forbidden_setting never called
+  claim spares.stop_for_unsafe_spare never called
+
   var solver = Solver(show)
   outcome = backtrack.search(edit solver, work / 5)
   var settings = if outcome is :clean(found) { found } else { anneal.search(edit solver, work) }
   sharing.separate(show, edit solver, edit settings)
-  if not are_allowed(show, settings) { panic("the search chose a channel that isn't allowed") }
+  if not are_allowed(show, settings) { stop_for_forbidden_setting() }
 
   found = show.scenes.map(scene => clashes.among(scene.live, settings, show.distances))
   verdict: Verdict = if found.all(in_scene => in_scene.is_empty()) {
@@ -75,6 +79,8 @@ pub fn make(show: Show, work: Size, spare_count: Size) -> Plan {
     List.filled_by(settings.size, mic => spares.pick(show, edit solver, settings, mic, spare_count))
   Plan { verdict, settings, spares: offered, clashes: found }
 }
+
+fn stop_for_forbidden_setting() -> never { panic("the search chose a channel that isn't allowed") }
 
 fn are_allowed(show: Show, settings: [Hz]) -> Bool {
   settings.size == show.mics.size and show.mic_ids().all(mic => show.allows(mic, settings[mic]))

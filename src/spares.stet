@@ -2,6 +2,7 @@
 
 import ./clashes { Combination }
 import ./frequency { Hz }
+import ./groups { agree_on, fits, fits_in_scene, what_fits_is_in_no_clash }
 import ./show { MicId, Show }
 import ./solver { Solver }
 
@@ -23,6 +24,9 @@ pub fn pick(show: Show, edit solver: Solver, settings: [Hz], mic: MicId, count: 
   claim solver.show == show
   claim every spare in result { is_safe(show, settings, mic, spare) }
 
+  // The check on each spare never fails.
+  claim stop_for_unsafe_spare never called
+
   free = solver.free_channels(mic, show.mic_ids(), settings)
   spacing = max(show.distances.get(:direct), 1)
   var picked = List<Hz>(), taken: List<Hz> = [settings[mic]]
@@ -30,7 +34,8 @@ pub fn pick(show: Show, edit solver: Solver, settings: [Hz], mic: MicId, count: 
     invariant every spare in picked { is_safe(show, settings, mic, spare) }
 
     spare = free.farthest_from(taken, spacing) else break
-    if not passes_check(show, settings, mic, spare) { panic("the solver offered an unsafe spare") }
+    proof what_fits_is_safe(show, settings, mic, spare)
+    if not passes_check(show, settings, mic, spare) { stop_for_unsafe_spare() }
     picked.push(spare)
     taken.push(spare)
   }
@@ -38,9 +43,33 @@ pub fn pick(show: Show, edit solver: Solver, settings: [Hz], mic: MicId, count: 
   picked.sorted()
 }
 
+fn stop_for_unsafe_spare() -> never { panic("the solver offered an unsafe spare") }
+
+proof fn what_fits_is_safe(show: Show, f: [Hz], mic: MicId, spare: Hz) {
+  require show.allows_all(f), mic < f.size, show.allows(mic, spare), show.knows_every_live_mic()
+  require fits(show, mic, spare, show.mic_ids().filter(other => other != mic), f)
+  claim is_safe(show, f, mic, spare)
+
+  others = show.mic_ids().filter(other => other != mic)
+  moved = f[..mic] + [spare] + f[mic + 1..]
+  prove every each in 0..f.size {
+    show.mic_ids()[each] == each and others.has(each) == (each != mic)
+  }
+
+  prove show.allows_each(others, f) and agree_on(others, f, moved) and moved[mic] == spare
+  prove every scene in show.scenes { fits_in_scene(show, scene.live, mic, others, f, moved) }
+  prove every scene in show.scenes {
+    every x: Combination {
+      if x.involves(mic) and x.is_among(scene.live) { not x.is_clash(moved, show.distances) }
+    }
+  } by {
+    what_fits_is_in_no_clash(show, scene.live, mic, others, f, moved, x)
+  }
+}
+
 fn passes_check(show: Show, settings: [Hz], mic: MicId, spare: Hz) -> Bool {
   require show.knows_every_live_mic(), mic < settings.size, settings.size == show.mics.size
-  claim if result { is_safe(show, settings, mic, spare) }
+  claim result == is_safe(show, settings, mic, spare)
 
   moved = settings[..mic] + [spare] + settings[mic + 1..]
   show.allows(mic, spare)
