@@ -15,7 +15,7 @@ type Kilohertz = Decimal(3)
 
 // Reads an amount that has its unit, such as "25 kHz" or "0.025MHz".
 pub fn read_with_unit(text: Str) -> Hz? {
-  lower = text.lower_ascii()
+  lower = text.trim().lower_ascii()
   if lower.strip_suffix("khz") is some(number) {
     return Hz.of((try Kilohertz.read(number.trim())).units)
   }

@@ -1,3 +1,5 @@
+import ./theater_shows { theater_show, typed }
+
 const valid = "permit: 863 to 865\nmic Ann: 863.1\nscene One: Ann\n"
 
 // Returns what's wrong with a fourth line that's added to a valid show.
@@ -34,6 +36,56 @@ test "reads every kind of line, in any order" {
   expect read.scenes
     == [Scene { name: "Act 1: Dawn", live: [1, 0] }, Scene { name: "Interval", live: [] }]
   expect Mix.all.map(each => read.distances.get(each) / 1000) == [350, 200, 50, 50, 50, 50, 50]
+}
+
+test "a show reads back the same, however it's typed" (seed: Int, spelling: Int) {
+  meant = theater_show(seed)
+  expect parse(typed(meant, spelling)) == meant
+}
+
+type Positive = Hz where it > 0
+
+test "any range, step and distance is read exactly" (
+  ends: (Positive, Positive),
+  step: Step,
+  distances: Distances,
+  spelling: Int,
+) {
+  (low, high) = (min(ends.0, ends.1), max(ends.0, ends.1))
+  meant = Show {
+    permitted: [Span { low, high }],
+    mics: [Mic { name: "Ann", tuning: Channels { runs: [Run { first: low, step, limit: high }] } }],
+    scenes: [Scene { name: "Solo", live: [0] }],
+    distances,
+  }
+
+  expect parse(typed(meant, spelling)) == meant
+}
+
+test "a long show loses no microphone, scene or channel" {
+  runs = List.filled_by(300, at => Run.only(606_000_000 + 25_000 * at))
+  mics = List.filled_by(300, id => Mic {
+    name: "M{id}",
+    tuning: Channels { runs: copy runs[..if id == 0 { 300 } else { 1 }] },
+  })
+
+  everyone: List<MicId> = List.filled_by(300, mic => mic)
+  meant = Show {
+    permitted: runs.map(run => Span { low: run.first, high: run.first }),
+    mics,
+    scenes: List.filled_by(300, id => Scene {
+      name: "S{id}",
+      live: if id == 0 { everyone } else { [id] },
+    }),
+    distances: Distances.usual(),
+  }
+
+  expect parse(typed(meant, 1)) == meant
+}
+
+test "spaces after a unit are ignored" {
+  expect parse("{valid}mic Bo: 863 MHz  to 865 MHz\t step 25 kHz")
+    == parse("{valid}mic Bo: 863 to 865 step 25 kHz")
 }
 
 test "reads a file from Windows" {

@@ -1,0 +1,160 @@
+// Generated shows on real frequencies, and the many ways that a technician might type one. Nothing
+// here uses the program's own reading or writing of numbers.
+
+import random
+import ./channels { Channels, Run }
+import ./frequency { Span }
+import ./mix { Distances }
+import ./show { Mic, Scene, Show }
+
+// Some of these look like keywords, numbers or each other.
+const mic_names: List<Text> = [
+  "Ann", "Anne", "Zoë", "Zoe", "Lead vocal", "7", "863.5", "mic", "Ready to step up", "Bo (lead)",
+  "M1", "M10",
+]
+
+const scene_names: List<Text> = [
+  "Finale", "Act 1: Dawn", "Act 1", "2", "Rain, again", "Ann", "permit",
+]
+
+// The formulas and default distances that README.md gives.
+const formulas: List<Text> = ["direct", "2a-b", "a+b-c", "3a-2b", "a-b", "2a", "3a"]
+const defaults: [Int; 7] = [350_000, 100_000, 50_000, 50_000, 50_000, 50_000, 50_000]
+
+pub fn pick<T: Copy>(edit rng: random.Rng, items: [T]) -> T {
+  rng.choice(items) else panic("there's a choice")
+}
+
+// The bands are near multiples of 200 MHz, so that ghosts from one often land in another.
+pub fn theater_show(seed: Int) -> Show {
+  var rng = random.new(seed), names = copy mic_names, titles = copy scene_names
+  rng.shuffle(edit names)
+  rng.shuffle(edit titles)
+  bands: List<Int> = if rng.chance(0.4) { [600] } else { [200, 400, 600, 800] }
+  mics = List.filled_by(rng.between(1, 10), id => {
+    band = pick(edit rng, bands) * 1_000_000
+    runs = List.filled_by(rng.between(1, 3), _ => {
+      first = band + 12_500 * rng.below(160) + pick(edit rng, [0, 0, 0, 1, 999])
+      if rng.chance(0.5) { return Run { first, step: 1, limit: first } }
+      step = pick(edit rng, [6_250, 25_000, 125_000, 1_000_000, 33_333])
+      Run { first, step, limit: first + rng.below(4 * step) }
+    })
+
+    Mic { name: names[id], tuning: Channels { runs } }
+  })
+
+  // One range for each microphone makes sure that it has a permitted channel.
+  permitted = mics.map(mic => {
+    first = mic.tuning.runs[0].first
+    Span { low: first - 10_000 * rng.below(20), high: first + 10_000 * rng.below(100) }
+  })
+
+  scenes = List.filled_by(rng.between(1, 5), id => {
+    var live: List<Size> = List.filled_by(mics.size, mic => mic)
+    share = pick(edit rng, [0.2, 0.6, 0.9])
+    live.retain(_ => rng.chance(share))
+    rng.shuffle(edit live)
+    Scene { name: titles[id], live }
+  })
+
+  var distances = Distances { by_mix: [0; 7] }
+  for at in 0..7 {
+    distances.by_mix[at] = pick(edit rng, [defaults[at], defaults[at], 0, 12_500, 200_001])
+  }
+
+  Show { permitted, mics, scenes, distances }
+}
+
+// Writes a show's file, with its spelling and the order of its lines chosen by `seed`.
+pub fn typed(show: Show, seed: Int) -> Text {
+  var typist = Typist { rng: random.stream(seed, 2) }
+
+  // Each kind of line keeps its own order, since that's the order of the show's lists.
+  var kinds = [
+    typist.permit_lines(show.permitted),
+    show.mics.map(mic => typist.mic_line(mic)),
+    show.scenes.map(scene => typist.scene_line(scene, show.mics)),
+    typist.distance_lines(show.distances),
+  ]
+
+  var text = typist.one_of(["", "\u{feff}"])
+  ending = typist.one_of(["\n", "\r\n"])
+  while kinds.any(lines => not lines.is_empty()) {
+    edit lines = kinds[typist.rng.below(4)]
+    if not lines.is_empty() { text.add(lines.remove(0)) }
+    text.add(typist.one_of(["", "", " ", "# mic Extra: 606, 607", " # to: 5,5"]) + ending)
+  }
+
+  if typist.rng.chance(0.5) { text.trim_end() } else { text }
+}
+
+type Typist { rng: random.Rng }
+
+fn Typist.one_of(edit self, choices: [Str]) -> Text { choices[@rng.below(choices.size)] }
+
+fn Typist.space(edit self) -> Text { @one_of([" ", " ", "   ", "\t"]) }
+
+fn Typist.any_case(edit self, word: Str) -> Text {
+  @one_of([word, word.lower_ascii(), word.upper_ascii().replace("ë", "Ë")])
+}
+
+fn Typist.keyword(edit self, word: Str) -> Text { @space() + @any_case(word) + @space() }
+
+// Writes `hertz` in a unit of 10^places Hz, with any number of zeros at the end.
+fn Typist.decimal(edit self, hertz: Int, places: Int) -> Text {
+  unit = Int(10).pow(places)
+  var digits = (hertz % unit).zero_pad(places)
+  while digits.ends_with("0") and @rng.chance(0.85) { _ = digits.pop() }
+  if digits.is_empty() { "{hertz / unit}" } else { "{hertz / unit}.{digits}" }
+}
+
+fn Typist.with_unit(edit self, hertz: Int) -> Text {
+  (places, unit) = if @rng.chance(0.5) { (3, "kHz") } else { (6, "MHz") }
+  @decimal(hertz, places) + @one_of(["", " "]) + @any_case(unit)
+}
+
+fn Typist.frequency(edit self, hertz: Int) -> Text {
+  if @rng.chance(0.6) { @decimal(hertz, 6) } else { @with_unit(hertz) }
+}
+
+fn Typist.range(edit self, low: Int, high: Int) -> Text {
+  @frequency(low) + @keyword("to") + @frequency(high)
+}
+
+fn Typist.line(edit self, keyword: Str, name: Str, items: [Text]) -> Text {
+  head = @one_of(["", "  "]) + @any_case(keyword) + @space() + name
+  head + @one_of([":", ": ", " : "]) + items.join(@one_of([", ", " , ", ",\t"]))
+}
+
+fn Typist.permit_lines(edit self, permitted: [Span]) -> List<Text> {
+  permitted.chunks(@rng.between(1, 3)).map(spans => {
+    ranges = spans.map(span => @range(span.low, span.high))
+    @line("permit", @one_of(["", "TV gap", "1 to 900", "Venue: hall"]), ranges)
+  })
+}
+
+fn Typist.mic_line(edit self, mic: Mic) -> Text {
+  items = mic.tuning.runs.map(run => {
+    if run.first == run.limit and run.step == 1 { return @frequency(run.first) }
+    @range(run.first, run.limit) + @keyword("step") + @with_unit(run.step)
+  })
+
+  @line("mic", mic.name, items)
+}
+
+fn Typist.scene_line(edit self, scene: Scene, mics: [Mic]) -> Text {
+  names = scene.live.map(mic => @any_case(mics[mic].name))
+  @line("scene", scene.name, names)
+}
+
+fn Typist.distance_lines(edit self, distances: Distances) -> List<Text> {
+  var lines = List<Text>()
+  for at, distance in distances.by_mix {
+    if distance == defaults[at] and @rng.chance(0.7) { continue }
+    formula = @any_case(formulas[at].replace("-", @one_of(["-", " - "])))
+    lines.push(@line("distance", formula, [@with_unit(distance)]))
+  }
+
+  @rng.shuffle(edit lines)
+  lines
+}
