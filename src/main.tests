@@ -1,4 +1,6 @@
 import server/scenarios { CommandResult, run_command, write_file }
+import ./pages { checked_page }
+import ./theater_shows { theater_show, typed }
 
 const trio = """
   permit: 606 to 614
@@ -64,6 +66,16 @@ test "prints the equation behind each clash that remains" with scenarios {
         {distances}
         """,
     }
+  })
+}
+
+test "what's printed is true of the show that was typed" (seed: Int) with scenarios {
+  with_tool(() => {
+    meant = theater_show(seed)
+    outcome = run_command("- --effort 0", input: typed(meant, seed))
+    page = checked_page(meant, outcome.stdout)
+    expect outcome.exit_code == if page.clashes.is_empty() { 0 } else { 1 }
+    expect outcome.stderr == ""
   })
 }
 

@@ -1,5 +1,7 @@
+import ./pages { checked_page }
 import ./show_file
 import ./small_shows { small_show }
+import ./theater_shows { theater_show }
 
 fn report_for(text: Str) -> Text {
   parsed = show_file.parse("permit: 100 to 900\n{text}")
@@ -69,4 +71,27 @@ test "every clash is printed, with sums that add up" (seed: Int) {
     expect (value_of(terms) - hertz_in(victim)).abs() == hertz_in("{gap} kHz")
     expect hertz_in("{gap} kHz") < hertz_in("{needed} kHz")
   }
+}
+
+test "the page is the plan's, and is true of the show" (seed: Int, work: u16) {
+  drawn = each(small_show(seed), theater_show(seed))
+  made = plan.make(drawn, work, 3)
+  page = checked_page(drawn, write(drawn, made))
+  expect page.settings == made.settings and page.spares == made.spares
+  expect page.headline.contains("no clean plan exists") == (made.verdict is :impossible)
+}
+
+test "the generated shows reach every signal, every verdict and clashes in just some scenes" {
+  var signals = Set<List<Int>>(), headlines = Set<Text>(), is_partial = false
+  for seed in 0..100 {
+    drawn = theater_show(seed)
+    page = checked_page(drawn, write(drawn, plan.make(drawn, 2000, 3)))
+    headlines.add(page.headline)
+    for clash in page.clashes {
+      signals.add(clash.weights.map(weight => weight.abs()).filter(weight => weight > 0).sorted())
+      if 1 < clash.scenes.size < drawn.scenes.size { is_partial = true }
+    }
+  }
+
+  expect signals.size == 7 and headlines.size == 3 and is_partial
 }

@@ -31,10 +31,11 @@ pub fn theater_show(seed: Int) -> Show {
   rng.shuffle(edit names)
   rng.shuffle(edit titles)
   bands: List<Int> = if rng.chance(0.4) { [600] } else { [200, 400, 600, 800] }
+  spread = pick(edit rng, [8, 40, 160])
   mics = List.filled_by(rng.between(1, 10), id => {
     band = pick(edit rng, bands) * 1_000_000
     runs = List.filled_by(rng.between(1, 3), _ => {
-      first = band + 12_500 * rng.below(160) + pick(edit rng, [0, 0, 0, 1, 999])
+      first = band + 12_500 * rng.below(spread) + pick(edit rng, [0, 0, 0, 1, 999])
       if rng.chance(0.5) { return Run { first, step: 1, limit: first } }
       step = pick(edit rng, [6_250, 25_000, 125_000, 1_000_000, 33_333])
       Run { first, step, limit: first + rng.below(4 * step) }
