@@ -21,6 +21,18 @@ pub type Plan {
   pub readonly clashes: List<List<Combination>>,  // for each scene
 }
 
+// Says whether each scene has just the clashes between its live microphones.
+pub spec fn Plan.has_the_clashes_of(self, show: Show) -> Bool {
+  @settings.size == show.mics.size
+    and show.knows_every_live_mic()
+    and @clashes.size == show.scenes.size
+    and every at, scene in show.scenes {
+      every x: Combination {
+        @clashes[at].has(x) == (x.is_among(scene.live) and x.is_clash(@settings, show.distances))
+      }
+    }
+}
+
 // `work` says how long to search, in the solver's steps.
 pub fn make(show: Show, work: Size, spare_count: Size) -> Plan {
   require every scene in show.scenes {

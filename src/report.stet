@@ -2,13 +2,15 @@
 
 import unicode
 import ./clashes { Combination }
-import ./frequency { in_khz, in_mhz }
+import ./frequency { Hz, in_khz, in_mhz }
 import ./mix { Mix }
 import ./plan { Plan, Verdict }
 import ./sharing
 import ./show { MicId, Show }
 
 pub fn write(show: Show, plan: Plan) -> Text {
+  proved require plan.has_the_clashes_of(show)
+
   sections: List<Text> = [
     headline(plan.verdict),
     settings_table(show, plan),
@@ -28,19 +30,35 @@ table headline(verdict: Verdict) -> Str {
 }
 
 fn settings_table(show: Show, plan: Plan) -> Text {
-  var rows: List<List<Text>> = [["Microphone", "Set to (MHz)", "Spares"]]
-  for id, mic in show.mics {
-    spares = plan.spares[id].map(spare => in_mhz(spare))
-    listed: Text = if spares.is_empty() { "-" } else { spares.join("  ") }
-    rows.push([mic.name, in_mhz(plan.settings[id]), listed])
-  }
-
-  var text = unicode.format_table(rows, [])
+  heading: List<Text> = ["Microphone", "Set to (MHz)", "Spares"]
+  var text = unicode.format_table([heading] + settings_rows(show, plan), [])
   if plan.spares.any(offered => not offered.is_empty()) {
     text.add("A spare is clear only while every other microphone stays on its setting.")
   }
 
   text
+}
+
+fn settings_rows(show: Show, plan: Plan) -> List<List<Text>> {
+  // Each microphone has a row, with its own name, setting and spares.
+  claim result.size == show.mics.size
+  claim every id, row in result {
+    row.size == 3
+      and row[0] == show.mics[id].name
+      and row[1] == in_mhz(plan.settings[id])
+      and row[2] == spare_list(plan.spares[id])
+  }
+
+  var rows = List<List<Text>>()
+  for id, mic in show.mics {
+    rows.push([mic.name, in_mhz(plan.settings[id]), spare_list(plan.spares[id])])
+  }
+
+  rows
+}
+
+fn spare_list(spares: [Hz]) -> Text {
+  if spares.is_empty() { "-" } else { spares.map(spare => in_mhz(spare)).join("  ") }
 }
 
 fn scene_table(show: Show, plan: Plan) -> Text {
@@ -54,17 +72,11 @@ fn scene_table(show: Show, plan: Plan) -> Text {
   unicode.format_table(rows, [:left, :right])
 }
 
-// Lists each clash once, with all of its scenes. Direct ones come first, and within a mix the
-// closest.
 fn clash_list(show: Show, plan: Plan) -> Text {
-  var scenes_of = Map<Combination, List<Text>>()
-  for at, scene in show.scenes {
-    for clash in plan.clashes[at] { scenes_of.get_or_insert(clash, []).push(scene.name) }
-  }
+  proved require plan.has_the_clashes_of(show)
 
-  if scenes_of.is_empty() { return "" }
-  var entries = scenes_of.entry_list()
-  entries.sort_by(entry => (Int(entry.key.mix), entry.key.gap(plan.settings)))
+  entries = listed_clashes(show, plan)
+  if entries.is_empty() { return "" }
 
   var text = "{entries.size.with_noun("clash", "clashes")}, with frequencies in MHz:\n"
   for entry in entries {
@@ -72,28 +84,77 @@ fn clash_list(show: Show, plan: Plan) -> Text {
     (gap, needed) = (in_khz(clash.gap(plan.settings)), in_khz(show.distances.get(clash.mix)))
     text.add("  {equation(show, plan, clash)}\n")
     text.add("    is {gap} kHz from {labeled(show, plan, clash.victim)} and needs {needed} kHz")
-    text.add(", in {entry.value.join("; ")}\n")
+    text.add(", in {entry.value.map(at => copy show.scenes[at].name).join("; ")}\n")
   }
 
   text
 }
 
+// Returns each clash once, with the positions of its scenes. Direct ones come first, and within a
+// mix the closest.
+fn listed_clashes(show: Show, plan: Plan) -> List<MapEntry<Combination, List<Int>>> {
+  proved require plan.has_the_clashes_of(show)
+
+  // Every clash in any scene is listed.
+  claim every scene in show.scenes {
+    every x: Combination {
+      if x.is_among(scene.live) and x.is_clash(plan.settings, show.distances) {
+        result.any(entry => entry.key == x)
+      }
+    }
+  }
+
+  // What's listed is a clash, and names just the scenes that have all of its microphones live.
+  claim every entry in result {
+    not entry.value.is_empty()
+      and entry.key.is_clash(plan.settings, show.distances)
+      and every at: Int {
+        entry.value.has(at)
+          == (0 <= at < show.scenes.size and entry.key.is_among(show.scenes[at].live))
+      }
+  }
+
+  var entries = scenes_by_clash(plan.clashes).entry_list()
+  entries.sort_by(entry => (Int(entry.key.mix), entry.key.gap(plan.settings)))
+  entries
+}
+
+fn scenes_by_clash(in_scenes: [List<Combination>]) -> Map<Combination, List<Int>> {
+  claim every _, scenes in result { not scenes.is_empty() }
+  claim every x: Combination, at: Int {
+    names_scene(result, x, at) == (0 <= at < in_scenes.size and in_scenes[at].has(x))
+  }
+
+  var scenes_of = Map<Combination, List<Int>>()
+  for scene, found in in_scenes {
+    invariant every _, scenes in scenes_of { not scenes.is_empty() }
+    invariant every x: Combination, at: Int {
+      names_scene(scenes_of, x, at) == (0 <= at < scene and in_scenes[at].has(x))
+    }
+
+    for done, clash in found {
+      invariant every _, scenes in scenes_of { not scenes.is_empty() }
+      invariant every x: Combination, at: Int {
+        names_scene(scenes_of, x, at)
+          == ((0 <= at < scene and in_scenes[at].has(x)) or (at == scene and found[..done].has(x)))
+      }
+
+      scenes_of.get_or_insert(clash, []).push(scene)
+    }
+  }
+
+  scenes_of
+}
+
+spec fn names_scene(scenes_of: Map<Combination, List<Int>>, x: Combination, at: Int) -> Bool {
+  scenes_of.get(x) is some(scenes) and scenes.has(at)
+}
+
 fn equation(show: Show, plan: Plan, clash: Combination) -> Text {
   if clash.mix is :direct { return labeled(show, plan, clash.a) }
 
-  // A negative sum is written the other way round, so that it comes to the ghost's real frequency.
-  sum = clash.sum(plan.settings)
-  sign = if sum < 0 { -1 } else { 1 }
-  terms = [
-    (sign * clash.mix.a, clash.a),
-    (sign * clash.mix.b, clash.b),
-    (sign * clash.mix.c, clash.c),
-  ]
-    .filter(term => term.0 != 0)
-    .sorted_by(term => term.0 < 0)
-
   var text = ""
-  for at, term in terms {
+  for at, term in terms_of(clash, plan.settings) {
     (weight, mic) = term
     if at > 0 {
       text.add(if weight < 0 { " - " } else { " + " })
@@ -103,7 +164,27 @@ fn equation(show: Show, plan: Plan, clash: Combination) -> Text {
     text.add(labeled(show, plan, mic))
   }
 
-  "{text} = {in_mhz(sum.abs())}"
+  "{text} = {in_mhz(clash.sum(plan.settings).abs())}"
+}
+
+// Returns each source with its weight, in the order that they're written.
+fn terms_of(clash: Combination, settings: [Hz]) -> List<(Int, MicId)> {
+  // The terms name only the clash's own sources, and add up to the ghost's frequency.
+  claim every term in result { term.1 == clash.a or term.1 == clash.b or term.1 == clash.c }
+  claim result.sum(term => term.0 * settings[term.1]) == clash.sum(settings).abs()
+
+  // The first is written with no sign, so it mustn't need one.
+  claim not result.is_empty() and result[0].0 > 0
+
+  // A negative sum is written the other way round, so that it comes to the ghost's real frequency.
+  sign = if clash.sum(settings) < 0 { -1 } else { 1 }
+  terms: List<(Int, MicId)> = [
+    (sign * clash.mix.a, clash.a),
+    (sign * clash.mix.b, clash.b),
+    (sign * clash.mix.c, clash.c),
+  ]
+
+  terms.filter(term => term.0 > 0) + terms.filter(term => term.0 < 0)
 }
 
 fn labeled(show: Show, plan: Plan, mic: MicId) -> Text {
