@@ -31,6 +31,10 @@ pub fn checked_page(show: Show, text: Str) -> Page {
   expect clashes.size == expected.size and Set.of(clashes) == Set.of(expected)
   expect sections[2][1..].map(row => cells(row)) == expected_scene_rows(show, expected)
 
+  notes = text.lines().filter(line => line.starts_with("Note: ")).map(line => copy line)
+  expect notes == expected_notes(show, settings)
+  check_distances(show, sections[sections.size - 1].join("\n"))
+
   headline = sections[0].join("\n")
   expect headline.starts_with(if expected.is_empty() { "CLEAN:" } else { "NOT CLEAN:" })
   Page { headline, settings, spares, clashes }
@@ -121,20 +125,20 @@ fn in_one_form(take clash: Clash) -> Clash {
   clash
 }
 
-const signals: List<(Mix, List<Int>)> = [
-  (:direct, [1]),
-  (:twice_minus_one, [2, -1]),
-  (:two_minus_one, [1, 1, -1]),
-  (:fifth_order, [3, -2]),
-  (:difference, [1, -1]),
-  (:double, [2]),
-  (:triple, [3]),
+const signals: List<(Text, Mix, List<Int>)> = [
+  ("direct", :direct, [1]),
+  ("2a-b", :twice_minus_one, [2, -1]),
+  ("a+b-c", :two_minus_one, [1, 1, -1]),
+  ("3a-2b", :fifth_order, [3, -2]),
+  ("a-b", :difference, [1, -1]),
+  ("2a", :double, [2]),
+  ("3a", :triple, [3]),
 ]
 
 // Tries every signal on every victim, and names the scenes that have all of their microphones live.
 fn expected_clashes(show: Show, settings: [Hz]) -> List<Clash> {
   var found = List<Clash>()
-  for (kind, factors) in signals {
+  for (_, kind, factors) in signals {
     needed = show.distances.get(kind)
     for mics in arrangements(factors.size + 1, settings.size) {
       victim = mics[factors.size]
@@ -175,4 +179,39 @@ fn expected_scene_rows(show: Show, clashes: [Clash]) -> List<List<Text>> {
     outcome: Text = if count == 0 { "clean" } else { count.with_noun("clash", "clashes") }
     [scene.name, "{scene.live.size}", outcome]
   })
+}
+
+fn expected_notes(show: Show, settings: [Hz]) -> List<Text> {
+  var notes = List<Text>()
+  for id, mic in show.mics {
+    its_scenes = show.scenes.filter(scene => scene.live.has(id))
+    if its_scenes.is_empty() {
+      notes.push("Note: {mic.name} is in no scene, so it wasn't checked against anything.")
+    }
+
+    var names = List<Text>()
+    for other in id + 1..show.mics.size {
+      is_close = (settings[other] - settings[id]).abs() < show.distances.get(:direct)
+      if is_close and not its_scenes.any(scene => scene.live.has(other)) {
+        names.push(show.mics[other].name)
+      }
+    }
+
+    if not names.is_empty() {
+      advice = "Switch one off before the other goes on."
+      notes.push("Note: {mic.name} takes turns on a channel with {names.join(", ")}. {advice}")
+    }
+  }
+
+  notes
+}
+
+fn check_distances(show: Show, line: Str) {
+  printed = line.trim_prefix("Distances (kHz): ").split_text(", ").map(item => {
+    (formula, amount) = split_at(item, " ")
+    (copy formula, if amount == "not checked" { 0 } else { hertz(amount, 3) })
+  })
+
+  expect printed
+    == signals.map(((formula, kind, _)) => (copy formula, Int(show.distances.get(kind))))
 }
