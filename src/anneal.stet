@@ -45,8 +45,6 @@ pub fn search(edit solver: Solver, work_limit: Int) -> List<Hz> {
 
   var rng = random.new(1), best = cool(edit solver, work_per_round, edit rng)
   for _ in 1..rounds {
-    invariant solver.show == old solver.show and solver.show.allows_all(best.settings)
-
     if best.cost == 0 { break }
     found = cool(edit solver, work_per_round, edit rng)
     if found.cost < best.cost { best = found }
@@ -66,9 +64,6 @@ fn first_guess(edit solver: Solver, edit rng: random.Rng) -> Candidate {
   var guess = Candidate { settings: List.filled(order.size, Hz(0)), cost: 0 }
   prove every mic in 0..order.size { order.has(mic) }
   for at, mic in order {
-    invariant solver.show == old solver.show
-      and solver.show.allows_each(order[..at], guess.settings)
-
     prices = price_list(solver.exclusions(mic, order[..at], guess.settings))
     choice = choose(solver.usable[mic], prices, last_temperature, edit rng)
     guess.settings[mic] = choice
@@ -87,7 +82,6 @@ fn cool(edit solver: Solver, work: Int, edit rng: random.Rng) -> Candidate {
   everyone: List<MicId> = List.filled_by(current.settings.size, mic => mic)
 
   while best.cost > 0 and solver.work - start < work {
-    invariant solver.show == old solver.show
     invariant solver.show.allows_all(current.settings) and solver.show.allows_all(best.settings)
 
     progress = F64(solver.work - start) / F64(work)
@@ -152,8 +146,6 @@ fn choose(usable: Channels, prices: [Price], temperature: F64, edit rng: random.
     invariant every offer in offers { usable.includes(offer.0) }
 
     for price in prices_from(prices, run.first) {
-      invariant every offer in offers { usable.includes(offer.0) }
-
       if price.span.low > run.limit { break }
       is_hopeless = F64(price.cost - least) > 15.0 * temperature
       if not is_hopeless and run.within(price.span) is some(part) {

@@ -85,6 +85,7 @@ fn Attempt.complete(edit self, take waiting: List<Waiting>, edit solver: Solver)
 
   prove are_all_mics(solver.show, @placed + [next.mic] + mics_of(waiting))
   for at, run in next.free.runs {
+    // No clean plan has this microphone on a channel that has been tried.
     invariant every plan: List<Hz> {
       if start.leads_to(solver.show, plan) and still_allow(all_waiting, plan) {
         not next.free.runs[..at].any(done => done.has(plan[next.mic]))
@@ -102,9 +103,6 @@ fn Attempt.complete(edit self, take waiting: List<Waiting>, edit solver: Solver)
           plan[next.mic] >= run.first + index * run.step
         }
       }
-
-      invariant solver.show == old solver.show
-      invariant @placed == old @placed and agree_on(@placed, @settings, old @settings)
 
       if solver.work > @work_limit { return :gave_up }
       @settings[next.mic] = run.channel(index)
@@ -146,8 +144,9 @@ fn Attempt.narrowed(
 
   var rest = List<Waiting>()
   for at, each in waiting {
-    invariant solver.show == old solver.show
     invariant mics_of(rest) == mics_of(waiting[..at]) and are_allowed(solver.show, rest)
+
+    // Only channels that would clash are struck out, so a clean plan loses none of its own.
     invariant every plan: List<Hz> {
       if @leads_to(solver.show, plan)
           and plan[newest] == @settings[newest]

@@ -92,12 +92,6 @@ fn Run.add_parts(self, gaps: [Span], edit parts: List<Run>) {
 
   start = gaps.partition_point(gap => gap.high < @first)
   for at in start..gaps.size {
-    invariant every frequency: Hz {
-      parts.any(part => part.has(frequency))
-        == ((old parts).any(part => part.has(frequency))
-          or (@has(frequency) and covers(gaps[..at], frequency)))
-    }
-
     if gaps[at].low > @limit { break }
     if @within(gaps[at]) is some(part) { parts.push(part) }
   }
@@ -123,12 +117,10 @@ fn gaps_between(take spans: List<Span>) -> List<Span> {
   spans.sort_by_int(span => span.low)
   var gaps = List<Span>(), low = 0
   for at, span in spans {
-    invariant are_in_order(gaps)
     invariant every gap in gaps {
       gap.low <= low and every later in spans[at..] { gap.high < later.low }
     }
 
-    invariant every done in spans[..at] { done.high < low }
     invariant every frequency: Hz {
       (covers(gaps, frequency) or frequency >= low) != covers(spans[..at], frequency)
     }

@@ -186,14 +186,7 @@ fn solve_all(
     }
   }
 
-  for at, equation in equations {
-    invariant every x: Hz {
-      if bounds.has(x) {
-        rule_out(found, x)
-          == (rule_out(old found, x) or any_clash(equations[..at], x, p, q, r, distances))
-      }
-    }
-
+  for equation in equations {
     rest = equation.p * p + equation.q * q + equation.r * r
     span = solve(equation.own, rest, distances.get(equation.mix))
     if max(span.low, bounds.low) <= min(span.high, bounds.high) {

@@ -51,13 +51,6 @@ pub spec fn fits_trio(
     }
 }
 
-pub proof fn apart_means_fit(show: Show, mic: MicId, newest: MicId, earlier: [MicId], f: [Hz]) {
-  require newest < f.size,
-    show.allows_each(earlier, f),
-    not show.has_together(mic, newest, newest, newest)
-  claim every x: Hz { fits_newest(show, mic, x, newest, earlier, f) }
-}
-
 pub spec fn are_different(mics: [MicId]) -> Bool {
   every later in 0..mics.size {
     every at in 0..later { mics[at] != mics[later] }
@@ -151,7 +144,7 @@ pub proof fn what_fits_is_in_no_clash(
   }
 }
 
-pub spec fn fits_in_scene(
+spec fn fits_in_scene(
   show: Show,
   live: [MicId],
   mic: MicId,

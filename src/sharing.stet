@@ -12,8 +12,6 @@ pub fn separate(show: Show, edit solver: Solver, edit settings: List<Hz>) {
 
   spacing = show.distances.get(:direct)
   for mic in show.mic_ids() {
-    invariant solver.show == show and show.allows_all(settings)
-
     others = settings[..mic] + settings[mic + 1..]
     if others.all(other => (other - settings[mic]).abs() >= spacing) { continue }
 

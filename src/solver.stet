@@ -3,7 +3,7 @@
 import ./channels { Channels }
 import ./equations { Equations, Exclusion, rule_out }
 import ./frequency { Hz, Span }
-import ./groups { fits, fits_newest, fits_trio, apart_means_fit }
+import ./groups { fits, fits_newest, fits_trio }
 import ./show { MicId, Show }
 
 pub type Solver {
@@ -112,10 +112,7 @@ pub fn Solver.add_exclusions(
   pair_scenes = @scenes_of[mic].filter(scene => @is_live[newest][scene])
   prove are_scenes_with(@show, pair_scenes, mic, newest, newest)
   @work += 1 + @scenes_of[mic].size
-  if pair_scenes.is_empty() {
-    proof apart_means_fit(@show, mic, newest, earlier, settings)
-    return
-  }
+  if pair_scenes.is_empty() { return }
 
   prove @show.has_together(mic, newest, newest, newest) by { prove pair_scenes.has(pair_scenes[0]) }
   found_before = found.size

@@ -2,7 +2,7 @@
 
 import ./clashes { Combination }
 import ./frequency { Hz }
-import ./groups { agree_on, fits, fits_in_scene, what_fits_is_in_no_clash }
+import ./groups { fits, what_fits_is_in_no_clash }
 import ./show { MicId, Show }
 import ./solver { Solver }
 
@@ -31,8 +31,6 @@ pub fn pick(show: Show, edit solver: Solver, settings: [Hz], mic: MicId, count: 
   spacing = max(show.distances.get(:direct), 1)
   var picked = List<Hz>(), taken: List<Hz> = [settings[mic]]
   while picked.size < count {
-    invariant every spare in picked { is_safe(show, settings, mic, spare) }
-
     spare = free.farthest_from(taken, spacing) else break
     proof what_fits_is_safe(show, settings, mic, spare)
     if not passes_check(show, settings, mic, spare) { stop_for_unsafe_spare() }
@@ -56,8 +54,6 @@ proof fn what_fits_is_safe(show: Show, f: [Hz], mic: MicId, spare: Hz) {
     show.mic_ids()[each] == each and others.has(each) == (each != mic)
   }
 
-  prove show.allows_each(others, f) and agree_on(others, f, moved) and moved[mic] == spare
-  prove every scene in show.scenes { fits_in_scene(show, scene.live, mic, others, f, moved) }
   prove every scene in show.scenes {
     every x: Combination {
       if x.involves(mic) and x.is_among(scene.live) { not x.is_clash(moved, show.distances) }
