@@ -128,12 +128,12 @@ fn Attempt.narrowed(
 ) -> List<Waiting>? {
   proved require solver.show.allows_each(@placed + [newest], @settings),
     are_allowed(solver.show, waiting)
+  proved require are_different(@placed + [newest] + mics_of(waiting))
   claim solver.show == old solver.show
   claim if result is some(rest) {
     mics_of(rest) == mics_of(waiting) and are_allowed(solver.show, rest)
   }
 
-  proved require are_different(@placed + [newest] + mics_of(waiting))
   claim every plan: List<Hz> {
     if @leads_to(solver.show, plan)
         and plan[newest] == @settings[newest]
