@@ -36,7 +36,7 @@
 - A unit's steps count up from the low end of its range, and the high end needn't be on a step.
 - Frequencies are exact to 1 Hz and go up to 3,000 GHz, where radio ends. Nothing is rounded.
 - Lines may come in any order, names ignore case, and `#` starts a comment anywhere. A permit may
-  have a label before its colon.
+  have a label before its colon. Extra spaces around a number, a unit or a keyword are ignored.
 - A show is refused, one mistake at a time, if it has no permit, microphone or scene, if a microphone
   has no permitted channel, or if a name is unknown or repeated. A decimal comma, as in 863,1, is
   refused too, so that it can't be read as a list.

@@ -55,14 +55,27 @@ Switching off any one of those microphones in those scenes removes that clash.
 
 ## How sure it is
 
-**Proved,** for any show once it has been read:
-- A plan is called clean exactly when every signal above keeps its distance in every scene.
-- A plan holds every clash in each scene, and blames only microphones that are live in that scene.
-
-**Checked on every run,** by checks that are proved to pass before there's a plan:
+**Proved,** of any plan that's made for a show once it has been read:
 - Every setting and spare is on its unit's tuning steps and inside a permitted range.
+- A plan is called clean exactly when every signal above keeps its distance in every scene.
+- The verdict is that no clean plan exists only if no choice of permitted channels is clean.
 - A microphone that moves to one of its spares is in no clash, if the others stay where they are.
+- Each microphone's row is made from its own name, setting and spares.
+- The list of clashes has every clash and nothing else. Each one has just the scenes in which all of
+  its microphones are live, and there's at least one.
+- An equation's terms come from the clash's own microphones, and add up to the ghost's frequency.
 
-**Only tested:** reading the show, printing the plan and its equations, finding a clean plan and
-spares where they exist, and the verdict that no clean plan exists. That verdict is compared with
-trying every plan on small shows. Nothing promises that a plan with clashes is the best possible.
+Each run also checks its settings and spares, and it's proved that those two checks never fail. That
+isn't a promise that every run ends with a plan. Nothing rules out a crash elsewhere, or running out
+of memory on a huge show.
+
+**Only tested:**
+- Reading the show. Generated shows are typed with varied units, spacing, case and order of lines,
+  and have to read back the same.
+- Turning the verdict, rows and clashes into text, and the scene table, notes and exit code. For
+  generated shows of up to ten microphones, the printed page is read back and compared with the plan,
+  and with clashes that are worked out separately.
+- Finding a clean plan and spares where they exist, which is compared with trying every choice on
+  small shows. The search may give up, and then says so.
+
+Nothing promises that a plan with clashes is the best possible.
