@@ -98,6 +98,13 @@ test "a decimal comma isn't taken for a list" {
   expect parse("permit: 1 to 9\nmic 1: 2\nmic 2: 3\nscene A: 1,2").scenes[0].live == [0, 1]
 }
 
+test "a second colon doesn't turn a list into a name" {
+  expect complaint("scene Finale: Ann: Bo\nmic Bo: 863.2")
+    == "'Ann' would be left out, since the list starts after the last colon"
+  expect complaint("permit TV: 606 to 614, except: 608 to 609")
+    == "'606 to 614' would be left out, since the list starts after the last colon"
+}
+
 test "refuses a bad microphone" {
   expect complaint("mic ANN: 864") == "there's already a microphone called 'ANN'"
   expect complaint(each("mic: 864", "mic A, B: 864", "mic A: B: 864")).contains("needs a name")
