@@ -105,6 +105,41 @@ test "a second colon doesn't turn a list into a name" {
     == "'606 to 614' would be left out, since the list starts after the last colon"
 }
 
+// Returns `items` as a list in which `slip` follows the first `count` of them.
+fn with_slip(items: [Text], count: Size, slip: Str) -> Text {
+  items[..count].join(", ") + slip + items[count..].join(", ")
+}
+
+const stray_colons: List<Text> = [":", " : ", ", others: ", "; others: ", ": and: "]
+
+test "a mistyped scene is refused, or has everyone that it lists" (seed: Int, place: Size) {
+  meant = theater_show(seed)
+  names = meant.mics.map(mic => copy mic.name)
+  list = with_slip(names, 1 + place % names.size, each(stray_colons))
+  line = "scene {each("Encore", "Act 3: Encore")}: {list}"
+  read = parse("{typed(meant, seed)}\n{line}") catch _ { return }
+  expect read.scenes[meant.scenes.size].live == meant.mic_ids()
+}
+
+test "a mistyped permit is refused, or has every range that it lists" {
+  ranges: List<Text> = ["606 to 614", "173.7 MHz TO 175.1 MHz", "863000 kHz to 865"]
+  list = with_slip(ranges, each(1..=3), each(stray_colons))
+  read = parse("{valid}permit {each("TV", "Venue: hall")}: {list}") catch _ { return }
+  expect read == parse("{valid}permit: {ranges.join(", ")}")
+}
+
+test "a name with a colon is read if it hides nothing" {
+  line = each(
+    "scene Act 1: Ann: ann",
+    "scene Act 1: Ann leaves:",
+    "scene Ann:",
+    "scene Act 1: Scene 2: Ann\nmic 2: 864",
+    "permit 606 to 614: the hall: 606 to 610",
+  )
+
+  expect complaint(line) == "accepted"
+}
+
 test "refuses a bad microphone" {
   expect complaint("mic ANN: 864") == "there's already a microphone called 'ANN'"
   expect complaint(each("mic: 864", "mic A, B: 864", "mic A: B: 864")).contains("needs a name")
