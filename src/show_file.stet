@@ -54,6 +54,17 @@ fn parse_entry(line: Int, content: Str) -> Entry {
   entry
 }
 
+// Returns what's between the line's first colon and its last. That's read as part of the name, but
+// may have been meant as items, as in "scene Finale: leads: Ann, Bo, chorus: Cas".
+fn Entry.between_colons(self) -> List<Text> {
+  (_, some(rest)) = @name.cut(':') else return []
+  rest.split_in(ascii_set(",;:")).map(part => copy unicode.trim(part))
+}
+
+fn left_out(item: Str) -> BadLine {
+  bad("'{item}' would be left out, since the list starts after the last colon")
+}
+
 // South Africans often write 863,100 for 863.1, which mustn't be read as the two channels 863
 // and 100.
 fn has_comma_between_digits(text: [u8]) -> Bool {
@@ -85,6 +96,10 @@ fn Draft.add(edit self, entry: Entry) {
 
 // A permit's name is only a label for the file's reader.
 fn Draft.add_permit(edit self, entry: Entry) {
+  for part in entry.between_colons() {
+    if is_range(part) { fail left_out(part) }
+  }
+
   if entry.items.is_empty() { fail bad("expected a range, such as '863 to 865'") }
   for item in entry.items {
     (low, high) = parse_range(item)
@@ -123,6 +138,12 @@ fn Draft.add_scene(edit self, entry: Entry) {
     mic = @mic_ids.get(unicode.name_key(name)) else fail bad("no microphone is called '{name}'")
     if live.has(mic) { fail bad("'{name}' is in this scene twice") }
     live.push(mic)
+  }
+
+  for part in entry.between_colons() {
+    if @mic_ids.get(unicode.name_key(part)) is some(mic) and not live.has(mic) {
+      fail left_out(part)
+    }
   }
 
   @show.scenes.push(Scene { name: entry.name, live })
@@ -186,6 +207,11 @@ fn parse_range(text: Str) -> (Hz, Hz) {
   (low, high) = (parse_frequency(from), parse_frequency(to))
   if low > high { fail bad("the range '{text}' runs backward") }
   (low, high)
+}
+
+fn is_range(text: Str) -> Bool {
+  _ = parse_range(text) catch _ { return false }
+  true
 }
 
 fn parse_frequency(text: Str) -> Hz {
