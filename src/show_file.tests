@@ -140,6 +140,15 @@ test "a name with a colon is read if it hides nothing" {
   expect complaint(line) == "accepted"
 }
 
+test "a song's number doesn't turn its cast into a comment" {
+  expect complaint("scene Act 1: #3 Opening: Ann")
+    == "'#' starts a comment, so leave it out of a number, or put a space after it"
+}
+
+test "a comment doesn't swallow the line after it" {
+  expect complaint("# The end\rscene Finale: Ann") == "it has a line break that isn't LF or CR LF"
+}
+
 test "refuses a bad microphone" {
   expect complaint("mic ANN: 864") == "there's already a microphone called 'ANN'"
   expect complaint(each("mic: 864", "mic A, B: 864", "mic A: B: 864")).contains("needs a name")
