@@ -105,6 +105,14 @@ test "a second colon doesn't turn a list into a name" {
     == "'606 to 614' would be left out, since the list starts after the last colon"
 }
 
+// Returns none if the show is refused, and then expects the mistake to be on `line`.
+fn unless_refused(text: Str, line: Int) -> Show? {
+  parse(text) catch mistake {
+    expect mistake.line == line
+    return none
+  }
+}
+
 // Returns `items` as a list in which `slip` follows the first `count` of them.
 fn with_slip(items: [Text], count: Size, slip: Str) -> Text {
   items[..count].join(", ") + slip + items[count..].join(", ")
@@ -116,16 +124,17 @@ test "a mistyped scene is refused, or has everyone that it lists" (seed: Int, pl
   meant = theater_show(seed)
   names = meant.mics.map(mic => copy mic.name)
   list = with_slip(names, 1 + place % names.size, each(stray_colons))
-  line = "scene {each("Encore", "Act 3: Encore")}: {list}"
-  read = parse("{typed(meant, seed)}\n{line}") catch _ { return }
-  expect read.scenes[meant.scenes.size].live == meant.mic_ids()
+  text = "{typed(meant, seed)}\nscene {each("Encore", "Act 3: Encore")}: {list}"
+  live =
+    unless_refused(text, text.lines().size).map(read => copy read.scenes[meant.scenes.size].live)
+  expect live is none or live == meant.mic_ids()
 }
 
 test "a mistyped permit is refused, or has every range that it lists" {
   ranges: List<Text> = ["606 to 614", "173.7 MHz TO 175.1 MHz", "863000 kHz to 865"]
   list = with_slip(ranges, each(1..=3), each(stray_colons))
-  read = parse("{valid}permit {each("TV", "Venue: hall")}: {list}") catch _ { return }
-  expect read == parse("{valid}permit: {ranges.join(", ")}")
+  read = unless_refused("{valid}permit {each("TV", "Venue: hall")}: {list}", 4)
+  expect read is none or read == parse("{valid}permit: {ranges.join(", ")}")
 }
 
 test "a name with a colon is read if it hides nothing" {
@@ -147,6 +156,42 @@ test "a song's number doesn't turn its cast into a comment" {
 
 test "a comment doesn't swallow the line after it" {
   expect complaint("# The end\rscene Finale: Ann") == "it has a line break that isn't LF or CR LF"
+}
+
+test "a scene with a number sign is refused, or has its cast" (number: u16) {
+  line = each(
+    "scene #{number}: {number}",
+    "scene Act 1: #{number} Dawn: {number}",
+    "scene Act 1: Song #{number}: {number}",
+    "scene Act 1: Ann #{number}: {number}",
+    "scene Dawn: #{number}",
+  )
+
+  is_live =
+    unless_refused("{valid}{line}\nmic {number}: 864", 4).map(read => read.scenes[1].live.has(1))
+  expect is_live != false
+}
+
+test "a show with any of Unicode's line breaks is refused, or read whole" (seed: Int, place: Size) {
+  meant = theater_show(seed)
+  lines = typed(meant, seed).lines().map(line => copy line)
+  at = place % lines.size
+  ending = each("\n", "\r\n", "\r", "\u{b}", "\u{c}", "\u{85}", "\u{2028}", "\u{2029}")
+  text = "{lines[..at].join("\n")} # Note{ending}{lines[at..].join("\n")}"
+  read = unless_refused(text, max(at, 1))
+  expect read is none or read == meant
+}
+
+test "a comment that hides nothing is ignored" {
+  line = each(
+    "#3 was cut",
+    "mic Bo: 864 #2 in the rack",
+    "scene Two: Ann # 3 minutes, after #2",
+    "scene Two: #nobody",
+    "# Pasted\u{200e}\ttext\r\r\n",
+  )
+
+  expect complaint(line) == "accepted"
 }
 
 test "refuses a bad microphone" {
