@@ -37,6 +37,8 @@
 - Frequencies are exact to 1 Hz and go up to 3,000 GHz, where radio ends. Nothing is rounded.
 - Lines may come in any order, names ignore case, and `#` starts a comment anywhere. A permit may
   have a label before its colon. Extra spaces around a number, a unit or a keyword are ignored.
+- A comment on a scene's line can't begin with a digit right after its `#`, since "#3" is likelier
+  to be a song or a microphone. Lines end in LF or CR LF, and any other break inside one is refused.
 - A show is refused, one mistake at a time, if it has no permit, microphone or scene, if a microphone
   has no permitted channel, or if a name is unknown or repeated. A decimal comma, as in 863,1, is
   refused too, so that it can't be read as a list.

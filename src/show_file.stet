@@ -20,10 +20,7 @@ type Entry { line: Int, keyword: Text, name: Text, items: List<Text> }
 pub fn parse(text: Str) -> Show {
   var entries = List<Entry>()
   for index, line in text.trim_prefix("\u{feff}").lines() {
-    content = unicode.trim(line.cut('#').0).replace("\t", " ")
-    if not content.is_empty() {
-      entries.push(on_line(index + 1, () => parse_entry(index + 1, content)))
-    }
+    if on_line(index + 1, () => parse_line(index + 1, line)) is some(entry) { entries.push(entry) }
   }
 
   // Scenes are read last, so that one can name a microphone that's further down.
@@ -36,6 +33,30 @@ pub fn parse(text: Str) -> Show {
 fn on_line<T>(line: Int, read: fn() -> T fails BadLine) -> T {
   read() catch e { fail Mistake { line, message: e.message } }
 }
+
+// Returns none if there's only a comment. One that may be hiding part of the show is refused.
+fn parse_line(line: Int, text: Str) -> Entry? {
+  if unicode.trim(text).chars.any(is_line_break) {
+    fail bad("it has a line break that isn't LF or CR LF")
+  }
+
+  (before, comment) = text.cut('#')
+  content = unicode.trim(before).replace("\t", " ")
+  if content.is_empty() { return none }
+
+  // "scene Act 1: #3 Dawn: Ann" would be an empty scene. No other kind of line may be empty.
+  entry = parse_entry(line, content)
+  if entry.keyword == "scene" and (comment else "").get(0) is some('0'..='9') {
+    fail bad(
+      "'#' starts a comment, so write the number without it, or start the comment with a word"
+    )
+  }
+
+  entry
+}
+
+// An editor may start a new line at any of these.
+fn is_line_break(c: Char) -> Bool { c is '\n'..='\r' | '\u{85}' | '\u{2028}' | '\u{2029}' }
 
 fn parse_entry(line: Int, content: Str) -> Entry {
   if content.chars.any(c => c.is_unsafe_to_print()) { fail bad("it has a control character") }

@@ -151,7 +151,7 @@ test "a name with a colon is read if it hides nothing" {
 
 test "a song's number doesn't turn its cast into a comment" {
   expect complaint("scene Act 1: #3 Opening: Ann")
-    == "'#' starts a comment, so leave it out of a number, or put a space after it"
+    == "'#' starts a comment, so write the number without it, or start the comment with a word"
 }
 
 test "a comment doesn't swallow the line after it" {
