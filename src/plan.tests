@@ -22,3 +22,10 @@ test "whatever the effort, the plan agrees with the model" (seed: Int, work: u16
   if plan.verdict is :impossible { expect not model_has_clean_plan(small) }
   for in_scene in plan.clashes { expect Set.of(in_scene).size == in_scene.size }
 }
+
+test "a range that two permits cover is searched once" {
+  mics = ["A", "B", "C", "D", "E"].map(name => "mic {name}: 600 to 700 step 1 MHz").join("\n")
+  second = each("", "permit Venue: 600 to 610")
+  crowded = show_file.parse("permit: 600 to 610\n{second}\n{mics}\nscene All: A, B, C, D, E")
+  expect make(crowded, 5_000_000, 0).verdict == :impossible
+}
