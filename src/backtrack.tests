@@ -33,3 +33,18 @@ test "finds a clean plan just when trying every plan does" (seed: Int) {
     :gave_up => panic("there was no limit")
   }
 }
+
+fn work_to_finish(show: Show) -> Int {
+  var solver = Solver(show)
+  _ = search(edit solver, Int.max_value())
+  solver.work
+}
+
+test "listing every channel or permit twice takes at most twice the work" (seed: Int) {
+  small = small_show(seed)
+  var mics = copy small.mics
+  for edit mic in mics { mic.tuning.runs = mic.tuning.runs + mic.tuning.runs }
+  doubled =
+    each(Show { ..small, mics }, Show { ..small, permitted: small.permitted + small.permitted })
+  expect work_to_finish(doubled) <= 2 * work_to_finish(small)
+}

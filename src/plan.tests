@@ -1,3 +1,4 @@
+import ./frequency { Span }
 import ./show_file
 import ./small_shows { model_channels, model_clashes, model_has_clean_plan, small_show }
 
@@ -28,4 +29,22 @@ test "a range that two permits cover is searched once" {
   second = each("", "permit Venue: 600 to 610")
   crowded = show_file.parse("permit: 600 to 610\n{second}\n{mics}\nscene All: A, B, C, D, E")
   expect make(crowded, 5_000_000, 0).verdict == :impossible
+}
+
+test "the plan is the same however the permits are ordered, cut or repeated" (
+  seed: Int,
+  work: u16,
+) {
+  small = small_show(seed)
+  halves = small.permitted.flat_map(range => {
+    middle = (range.low + range.high) / 2
+    parts: List<Span> = [
+      Span { ..range, high: middle },
+      Span { ..range, low: min(middle + 1, range.high) },
+    ]
+    parts
+  })
+
+  permitted = each(small.permitted.reversed(), halves, halves + small.permitted)
+  expect make(Show { ..small, permitted }, work, 3) == make(small, work, 3)
 }
