@@ -26,6 +26,7 @@
 - A gap of exactly the required distance is far enough.
 - The same show and effort always get the same plan. Any change to the show may move every setting.
   To hold a microphone still, give it that one channel.
+- Permits add up. They may overlap, and how they're ordered or divided doesn't change the plan.
 - Where clashes remain, the search avoids direct ones first, and then tries for the fewest ghosts.
 - Each clash is printed once, with all its scenes. One coincidence can hit several microphones, and
   then it's a clash for each.

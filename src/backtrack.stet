@@ -105,7 +105,12 @@ fn Attempt.complete(edit self, take waiting: List<Waiting>, edit solver: Solver)
       }
 
       if solver.work > @work_limit { return :gave_up }
-      @settings[next.mic] = run.channel(index)
+
+      // Runs may overlap, and trying a channel twice would repeat the whole search below it.
+      channel = run.channel(index)
+      if next.free.runs[..at].any(done => done.has(channel)) { continue }
+
+      @settings[next.mic] = channel
       rest = @narrowed(waiting, next.mic, edit solver) else continue
 
       @placed.push(next.mic)

@@ -58,7 +58,8 @@ pub fn Channels.within(self, spans: [Span]) -> Channels {
     result.has(frequency) == (@has(frequency) and spans.any(span => span.has(frequency)))
   }
 
-  Channels { runs: @runs.flat_map(run => spans.filter_map(span => run.within(span))) }
+  // Going by the gaps keeps a channel once, however many spans it's in.
+  @without(gaps_between(spans))
 }
 
 // Returns the channels that are inside none of `spans`.
@@ -129,7 +130,8 @@ fn gaps_between(take spans: List<Span>) -> List<Span> {
     low = max(low, span.high + 1)
   }
 
-  gaps.push(Span { low, high: Int.max_value() })
+  // This stops one short, so that the gaps can have gaps of their own.
+  gaps.push(Span { low, high: Int.max_value() - 1 })
   gaps
 }
 
