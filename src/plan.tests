@@ -48,3 +48,23 @@ test "the plan is the same however the permits are ordered, cut or repeated" (
   permitted = each(small.permitted.reversed(), halves, halves + small.permitted)
   expect make(Show { ..small, permitted }, work, 3) == make(small, work, 3)
 }
+
+fn has_direct_clash(show: Show, work: Size) -> Bool {
+  make(show, work, 0).clashes.any(in_scene => in_scene.any(clash => clash.mix is :direct))
+}
+
+test "five borrowed units that can be kept apart are" {
+  borrowed = show_file.parse("""
+    permit: 863 to 865
+    mic A: 863.8, 864.7
+    mic B: 863 to 870 step 125 kHz
+    mic C: 864, 864.1, 864.6, 864.7
+    mic D: 863, 863.3, 864.2
+    mic E: 863.1, 863.5, 864.5
+    scene One: C, D, E, A
+    scene Two: D, B
+    scene Three: A, E, D, C, B
+    """)
+
+  expect not has_direct_clash(borrowed, 1_000_000_000)
+}
