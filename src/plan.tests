@@ -1,4 +1,8 @@
+import random
+import ./channels { Channels, Run }
 import ./frequency { Span }
+import ./mix { Distances }
+import ./show { Mic, Scene }
 import ./show_file
 import ./small_shows { model_channels, model_clashes, model_has_clean_plan, small_show }
 
@@ -67,4 +71,28 @@ test "five borrowed units that can be kept apart are" {
     """)
 
   expect not has_direct_clash(borrowed, 1_000_000_000)
+}
+
+// Each microphone can reach a slot of its own, and the slots are just the direct distance apart.
+// Its other channels are there to mislead the search.
+fn tightly_packed_show(seed: Int) -> Show {
+  var rng = random.new(seed)
+  count = rng.between(3, 6)
+  band = Span { low: 863_000_000, high: 863_000_000 + 350_000 * (count - 1) }
+  every_step = Run { first: band.low, step: 25_000, limit: band.high }
+  var mics = List.filled_by(count, slot => {
+    var runs = List.filled_by(3, _ => Run.only(every_step.channel(rng.below(every_step.count()))))
+    runs.push(if rng.chance(0.3) { every_step } else { Run.only(band.low + 350_000 * slot) })
+    Mic { name: "M{slot}", tuning: Channels { runs } }
+  })
+
+  rng.shuffle(edit mics)
+  everyone: List<Size> = List.filled_by(count, mic => mic)
+  scenes =
+    List.filled_by(2, id => Scene { name: "S{id}", live: everyone.filter(_ => rng.chance(0.9)) })
+  Show { permitted: [band], mics, scenes, distances: Distances.usual() }
+}
+
+test "a small show gets no direct clash if it can do without" (seed: Int) {
+  expect not has_direct_clash(tightly_packed_show(seed), 200_000)
 }
