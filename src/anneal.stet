@@ -2,11 +2,12 @@
 // microphone to a random channel, and favors the cheap channels more and more as a round goes on.
 
 import random
+import ./backtrack
 import ./channels { Channels, Run }
 import ./equations { Exclusion }
 import ./frequency { Hz, Span }
-import ./mix { Mix }
-import ./show { MicId }
+import ./mix { Distances, Mix }
+import ./show { MicId, Show }
 import ./solver { Solver }
 
 // A ghost costs about as many points as the microphones that the same coincidence hits. Two
@@ -35,8 +36,9 @@ const most_work_per_plan = 10_000.0
 type Candidate { settings: List<Hz>, cost: Int }
 
 // Returns the cheapest plan that it meets by about the time that the solver's work reaches
-// `work_limit`.
-pub fn search(edit solver: Solver, work_limit: Int) -> List<Hz> {
+// `work_limit`. It takes one more round if that may get rid of the direct clashes.
+pub fn search(show: Show, edit solver: Solver, work_limit: Int) -> List<Hz> {
+  proved require solver.show == show
   claim solver.show == old solver.show and solver.show.allows_all(result)
 
   var useful_work = most_work_per_plan
@@ -50,7 +52,36 @@ pub fn search(edit solver: Solver, work_limit: Int) -> List<Hz> {
     if found.cost < best.cost { best = found }
   }
 
+  // Making room for a microphone can take several moves at once, which a round won't find.
+  if best.cost >= penalty(:direct) and spaced_out(show, work_limit / 10) is some(settings) {
+    found = cool(edit solver, work_per_round, edit rng, from: settings)
+    if found.cost < best.cost { best = found }
+  }
+
   best.settings
+}
+
+// Looks for settings that have no direct clash, whatever their ghosts.
+fn spaced_out(show: Show, work_limit: Int) -> List<Hz>? {
+  claim if result is some(settings) { show.allows_all(settings) }
+
+  var distances = Distances { by_mix: [0; 7] }
+  distances.set(:direct, show.distances.get(:direct))
+  var solver = Solver(Show { ..show, distances })
+  if backtrack.search(edit solver, work_limit) is :clean(settings) { settings } else { none }
+}
+
+fn priced(edit solver: Solver, settings: [Hz]) -> Candidate {
+  proved require solver.show.allows_all(settings)
+  claim solver.show == old solver.show and result.settings == settings
+
+  everyone: List<MicId> = List.filled_by(settings.size, mic => mic)
+  var cost = 0
+  for mic, setting in settings {
+    cost += cost_at(price_list(solver.exclusions(mic, everyone[..mic], settings)), setting)
+  }
+
+  Candidate { settings, cost }
 }
 
 // Sets the microphones one at a time, starting with those that have the fewest channels.
@@ -73,12 +104,20 @@ fn first_guess(edit solver: Solver, edit rng: random.Rng) -> Candidate {
   guess
 }
 
-// Runs one round, of about `work` steps, and returns the cheapest plan in it.
-fn cool(edit solver: Solver, work: Int, edit rng: random.Rng) -> Candidate {
+// Runs one round, of about `work` steps, and returns the cheapest plan in it. It starts from a
+// guess unless it's given settings.
+fn cool(edit solver: Solver, work: Int, edit rng: random.Rng, from: List<Hz>? = none) -> Candidate {
+  proved require if from is some(settings) { solver.show.allows_all(settings) }
   claim solver.show == old solver.show and solver.show.allows_all(result.settings)
 
   start = solver.work
-  var current = first_guess(edit solver, edit rng), best = copy current
+  var current = if from is some(settings) {
+    priced(edit solver, settings)
+  } else {
+    first_guess(edit solver, edit rng)
+  }
+
+  var best = copy current
   everyone: List<MicId> = List.filled_by(current.settings.size, mic => mic)
 
   while best.cost > 0 and solver.work - start < work {

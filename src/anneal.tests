@@ -1,15 +1,17 @@
 import ./show_file
-import ./small_shows { model_channels, model_clashes, small_show }
+import ./small_shows { model_channels, model_clashes, random_settings, small_show }
 
 fn khz_for(text: Str) -> List<Int> {
-  var solver = Solver(show_file.parse(text))
-  search(edit solver, 200_000).map(setting => setting / 1000)
+  parsed = show_file.parse(text)
+  var solver = Solver(parsed)
+  search(parsed, edit solver, 200_000).map(setting => setting / 1000)
 }
 
 test "the running cost is 0 just when the plan is clean" (seed: Int, work: u8) {
   small = small_show(seed)
   var solver = Solver(small), rng = random.new(seed)
-  found = cool(edit solver, 20 * Int(work), edit rng)
+  from: List<Hz>? = if each(false, true) { random_settings(small, seed) } else { none }
+  found = cool(edit solver, 20 * Int(work), edit rng, from)
   expect (found.cost == 0) == model_clashes(small, found.settings).is_empty()
   for mic, setting in found.settings { expect model_channels(small, mic).has(setting) }
 }

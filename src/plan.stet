@@ -74,7 +74,12 @@ pub fn make(show: Show, work: Size, spare_count: Size) -> Plan {
 
   var solver = Solver(show)
   outcome = backtrack.search(edit solver, work / 5)
-  var settings = if outcome is :clean(found) { found } else { anneal.search(edit solver, work) }
+  var settings = if outcome is :clean(found) {
+    found
+  } else {
+    anneal.search(show, edit solver, work)
+  }
+
   sharing.separate(show, edit solver, edit settings)
   if not are_allowed(show, settings) { stop_for_forbidden_setting() }
 

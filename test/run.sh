@@ -30,5 +30,10 @@ cmp first out
 grep -q '^NOT CLEAN: no clean plan was found' out
 if grep 'needs 350 kHz' out; then exit 1; fi
 
+# The most that fit with no direct clash
+crowd 23 > packed.show
+expect_exit 1 "$PROGRAM" --effort 1 packed.show
+if grep 'needs 350 kHz' out; then exit 1; fi
+
 expect_exit 2 "$PROGRAM" absent.show
 [ ! -c /dev/full ] || expect_exit 3 sh -c '"$PROGRAM" tight.show > /dev/full'
