@@ -19,3 +19,13 @@ test "separating them never adds a clash" (seed: Int) {
   expect model_clashes(small, settings).all(clash => before.has(clash))
   for mic, setting in settings { expect model_channels(small, mic).has(setting) }
 }
+
+test "a microphone takes a channel that a later one has left" {
+  mics = "mic A: 606, 607\nmic B: 606\nmic C: 607.3, 610\nmic D: 607.6"
+  solos =
+    show_file.parse("permit: 600 to 700\n{mics}\nscene 1: A\nscene 2: B\nscene 3: C\nscene 4: D")
+  var solver = Solver(solos)
+  var settings: List<Hz> = [606_000_000, 606_000_000, 607_300_000, 607_600_000]
+  separate(solos, edit solver, edit settings)
+  expect settings == [607_000_000, 606_000_000, 610_000_000, 607_600_000]
+}
