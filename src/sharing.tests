@@ -1,5 +1,8 @@
 import ./show_file
-import ./small_shows { model_channels, model_clashes, random_settings, small_show }
+import ./small_shows {
+  model_channels, model_clashes, model_free_channels, random_settings, small_show,
+}
+import ./theater_shows { theater_show }
 
 test "microphones that never meet get their own channels if there's room" {
   mics = "mic A: 606, 607\nmic B: 606, 607\nmic C: 606"
@@ -28,4 +31,21 @@ test "a microphone takes a channel that a later one has left" {
   var settings: List<Hz> = [606_000_000, 606_000_000, 607_300_000, 607_600_000]
   separate(solos, edit solver, edit settings)
   expect settings == [607_000_000, 606_000_000, 610_000_000, 607_600_000]
+}
+
+test "a microphone is left sharing only if it has no free channel of its own" (seed: Int) {
+  var drawn = theater_show(seed)
+  for edit scene in drawn.scenes { scene.live.truncate(3) }  // Few meet, so many can share.
+  var solver = Solver(drawn), settings = random_settings(drawn, seed)
+  separate(drawn, edit solver, edit settings)
+
+  for mic, setting in settings {
+    others = settings[..mic] + settings[mic + 1..]
+    own = model_free_channels(drawn, settings, mic).filter(channel => {
+      others.all(other => (other - channel).abs() >= drawn.distances.get(:direct))
+    })
+
+    expect own.is_empty()
+      or others.all(other => (other - setting).abs() >= drawn.distances.get(:direct))
+  }
 }
