@@ -11,12 +11,19 @@ pub fn separate(show: Show, edit solver: Solver, edit settings: List<Hz>) {
   claim solver.show == show and show.allows_all(settings)
 
   spacing = show.distances.get(:direct)
-  for mic in show.mic_ids() {
-    others = settings[..mic] + settings[mic + 1..]
-    if others.all(other => (other - settings[mic]).abs() >= spacing) { continue }
 
-    free = solver.free_channels(mic, show.mic_ids(), settings)
-    if free.farthest_from(others, spacing) is some(channel) { settings[mic] = channel }
+  // One move may make room for another. This ends, since nothing comes close to one that has moved.
+  var has_moved = true
+  while has_moved {
+    has_moved = false
+    for mic in show.mic_ids() {
+      others = settings[..mic] + settings[mic + 1..]
+      if others.all(other => (other - settings[mic]).abs() >= spacing) { continue }
+
+      free = solver.free_channels(mic, show.mic_ids(), settings)
+      settings[mic] = free.farthest_from(others, spacing) else continue
+      has_moved = true
+    }
   }
 }
 
