@@ -23,6 +23,15 @@ test "a negative sum is written the other way round" {
     """)
 }
 
+test "a scene with a semicolon isn't taken for two" {
+  scenes = "scene Dawn: A\nscene Dusk: B\nscene Dawn; Dusk: A, B\nscene Finale: A, B"
+  expect report_for("mic A: 606\nmic B: 606.1\n{scenes}").contains("""
+        is 100 kHz from B (606.100) and needs 350 kHz, in:
+          Dawn; Dusk
+          Finale
+    """)
+}
+
 test "says which checks are off" {
   expect report_for("mic A: 606\nscene S: A\ndistance 3a-2b: 0 kHz").contains("3a-2b not checked")
 }
