@@ -14,7 +14,7 @@ const mic_names: List<Text> = [
 ]
 
 const scene_names: List<Text> = [
-  "Finale", "Act 1: Dawn", "Act 1", "2", "Rain, again", "Ann", "permit",
+  "Finale", "Act 1: Dawn", "Act 1", "2", "Rain, again", "Ann", "permit", "Act 1; Finale", "Wait;",
 ]
 
 // The formulas and default distances that README.md gives.
