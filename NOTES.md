@@ -29,7 +29,7 @@
 - Permits add up. They may overlap, and how they're ordered or divided doesn't change the plan.
 - Where clashes remain, the search avoids direct ones first, and then tries for the fewest ghosts.
 - Each clash is printed once, with all its scenes. One coincidence can hit several microphones, and
-  then it's a clash for each.
+  then it's a clash for each. If one of its scenes has a semicolon in its name, each gets a line.
 - Microphones that are never live together may share a channel. The plan moves them apart where a
   free channel allows, and prints a note for those that still share. A spare gets no such note.
 - A microphone that's in no scene gets a setting and a note. A scene may be empty.

@@ -22,8 +22,16 @@ pub fn checked_page(show: Show, text: Str) -> Page {
 
   var clashes = List<Clash>()
   if sections[3][0].ends_with("with frequencies in MHz:") {
-    clashes =
-      sections[3][1..].chunks(2).map(lines => read_clash(show, settings, lines[0], lines[1]))
+    var entries = List<List<Text>>()
+    for line in sections[3][1..] {
+      if line.starts_with("    ") {
+        entries[entries.size - 1].push(line)
+      } else {
+        entries.push([line])
+      }
+    }
+
+    clashes = entries.map(lines => read_clash(show, settings, lines[0], lines[1..].join("\n")))
     expect sections[3][0].starts_with("{clashes.size.with_commas()} clash")
   }
 
@@ -102,15 +110,15 @@ fn read_clash(show: Show, settings: [Hz], equation: Str, outcome: Str) -> Clash 
 
   (gap, from) = split_at(outcome.trim_prefix("    is "), " kHz from ")
   (label, needs) = split_at(from, " and needs ")
-  (needed, scenes) = split_at(needs, " kHz, in ")
+  (needed, scenes) = split_at(needs, " kHz, in")
   victim = read_mic(show, settings, label)
   expect hertz(gap, 3) == (signal - settings[victim]).abs()
-  in_one_form(Clash {
-    weights,
-    victim,
-    needed: hertz(needed, 3),
-    scenes: scenes.split_text("; ").map(name => copy name),
-  })
+  in_one_form(Clash { weights, victim, needed: hertz(needed, 3), scenes: read_scenes(scenes) })
+}
+
+fn read_scenes(text: Str) -> List<Text> {
+  if text.strip_prefix(":\n") is some(lines) { return lines.lines().map(name => copy name.trim()) }
+  text.trim_prefix(" ").split_text("; ").map(name => copy name)
 }
 
 // An equation means the same with every sign flipped, and a direct clash with its roles swapped.

@@ -84,10 +84,16 @@ fn clash_list(show: Show, plan: Plan) -> Text {
     (gap, needed) = (in_khz(clash.gap(plan.settings)), in_khz(show.distances.get(clash.mix)))
     text.add("  {equation(show, plan, clash)}\n")
     text.add("    is {gap} kHz from {labeled(show, plan, clash.victim)} and needs {needed} kHz")
-    text.add(", in {entry.value.map(at => copy show.scenes[at].name).join("; ")}\n")
+    text.add(", {scene_list(entry.value.map(at => copy show.scenes[at].name))}\n")
   }
 
   text
+}
+
+// Semicolons go between the names, unless one has its own. Then each gets a line.
+fn scene_list(names: [Text]) -> Text {
+  if not names.any(name => name.has(';')) { return "in {names.join("; ")}" }
+  "in:" + names.map(name => "\n      {name}").join("")
 }
 
 // Returns each clash once, with the positions of its scenes. Direct ones come first, and within a
