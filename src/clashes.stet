@@ -206,6 +206,68 @@ proof fn not_clear_with_clash(x: Combination, f: [Hz], d: Distances) {
   claim not is_victim_clear(x.victim, x.a, x.b, x.c, f, d)
 }
 
+// The claims about lists of clashes call `is_clash`. This says what it accepts, signal by signal,
+// so that it can't leave out one clash of several.
+pub proof fn each_signal_too_close_is_a_clash(
+  v: MicId,
+  a: MicId,
+  b: MicId,
+  c: MicId,
+  f: [Hz],
+  d: Distances,
+) {
+  require v < f.size, a < f.size, b < f.size, c < f.size, v != a, v != b, v != c
+  claim hits(:direct, min(a, v), min(a, v), min(a, v), max(a, v), f, d)
+    != is_apart(f[a], f[v], d.get(:direct))
+  claim hits(:double, a, a, a, v, f, d) != is_apart(2 * f[a], f[v], d.get(:double))
+  claim hits(:triple, a, a, a, v, f, d) != is_apart(3 * f[a], f[v], d.get(:triple))
+  claim if a != b {
+    hits(:twice_minus_one, a, b, b, v, f, d)
+        != is_apart(2 * f[a] - f[b], f[v], d.get(:twice_minus_one))
+      and hits(:fifth_order, a, b, b, v, f, d)
+        != is_apart(3 * f[a] - 2 * f[b], f[v], d.get(:fifth_order))
+  }
+
+  // In these two, a and b can swap places and make the same signal.
+  claim if a < b {
+    hits(:difference, a, b, b, v, f, d) != is_apart(f[a] - f[b], f[v], d.get(:difference))
+  }
+
+  claim if a < b and c != a and c != b {
+    hits(:two_minus_one, a, b, c, v, f, d)
+      != is_apart(f[a] + f[b] - f[c], f[v], d.get(:two_minus_one))
+  }
+}
+
+spec fn hits(mix: Mix, a: MicId, b: MicId, c: MicId, victim: MicId, f: [Hz], d: Distances) -> Bool {
+  Combination { mix, a, b, c, victim }.is_clash(f, d)
+}
+
+// A clean scene stays clean if only `mic` is retuned, and is then in no clash.
+pub proof fn stays_clean(live: [MicId], mic: MicId, f: [Hz], moved: [Hz], d: Distances) {
+  require keep_their_distances(live, f, d), moved.size == f.size
+  require every other in 0..f.size { other == mic or moved[other] == f[other] }
+  require every x: Combination {
+    if x.involves(mic) and x.is_among(live) { not x.is_clash(moved, d) }
+  }
+
+  claim keep_their_distances(live, moved, d)
+
+  prove every x: Combination { not (x.is_among(live) and x.is_clash(moved, d)) } by {
+    if x.is_among(live) and x.is_clash(f, d) { not_clear_with_clash(x, f, d) }
+  }
+
+  prove every v in live {
+    every a in live {
+      every b in live {
+        every c in live { is_victim_clear(v, a, b, c, moved, d) }
+      }
+    }
+  } by {
+    clear_without_clashes(live, v, a, b, c, moved, d)
+  }
+}
+
 // Says whether one microphone is in a clash, which is much quicker than finding them all.
 pub fn involve(mic: MicId, live: [MicId], settings: [Hz], distances: Distances) -> Bool {
   proved require all_have_settings(live, settings)

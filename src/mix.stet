@@ -28,4 +28,11 @@ pub fn Distances.usual() -> Distances {
 
 pub fn Distances.get(self, mix: Mix) -> Hz { @by_mix[Int(mix)] }
 
-pub fn Distances.set(edit self, mix: Mix, distance: Hz) { @by_mix[Int(mix)] = distance }
+pub fn Distances.set(edit self, mix: Mix, distance: Hz) {
+  // Every claim about clashes calls `get`, so this ties them to the distance that was asked for.
+  claim every each: Mix {
+    @get(each) == if each == mix { distance } else { (old self).get(each) }
+  }
+
+  @by_mix[Int(mix)] = distance
+}

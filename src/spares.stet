@@ -1,6 +1,6 @@
 // Picks the channels that a microphone can fall back on.
 
-import ./clashes { Combination }
+import ./clashes { Combination, is_clean_plan }
 import ./frequency { Hz }
 import ./groups { fits, what_fits_is_in_no_clash }
 import ./show { MicId, Show }
@@ -13,6 +13,19 @@ pub spec fn is_safe(show: Show, settings: [Hz], mic: MicId, spare: Hz) -> Bool {
     every x: Combination {
       if x.involves(mic) and x.is_among(scene.live) { not x.is_clash(moved, show.distances) }
     }
+  }
+}
+
+// What the technician relies on, in words that share nothing with the code that finds clashes.
+pub proof fn a_spare_keeps_a_plan_clean(show: Show, settings: [Hz], mic: MicId, spare: Hz) {
+  require mic < settings.size, is_clean_plan(show, settings), is_safe(show, settings, mic, spare)
+  claim is_clean_plan(show, settings[..mic] + [spare] + settings[mic + 1..])
+
+  moved = settings[..mic] + [spare] + settings[mic + 1..]
+  prove every scene in show.scenes {
+    clashes.keep_their_distances(scene.live, moved, show.distances)
+  } by {
+    clashes.stays_clean(scene.live, mic, settings, moved, show.distances)
   }
 }
 
