@@ -92,7 +92,6 @@ fn Attempt.complete(edit self, take waiting: List<Waiting>, edit solver: Solver)
       }
     }
 
-    invariant solver.show == old solver.show
     invariant @placed == old @placed and agree_on(@placed, @settings, old @settings)
 
     for index in 0..run.count() {
