@@ -10,6 +10,11 @@
   blamed. A ghost can still open that receiver, so its fader has to be down.
 - **What is a spare channel?** Taken as another channel that one microphone can move to, with no
   clash of its own, while all the others stay where they are.
+- **May a spare be on another microphone's channel?** Taken as yes, if the two are never live
+  together. The page doesn't warn of it, as it does for settings. Such spares could be marked, or
+  left out, which would leave some microphones with none.
+- **Does the whole signal have to be inside a permitted range?** Taken as no, only its center. Plans
+  and spares favor the very ends of a range, where half the signal is outside. A margin could be kept.
 
 ## Rules that must always hold
 1. Every frequency that I'm given, as a setting or a spare, is on that unit's tuning steps and inside
@@ -21,8 +26,8 @@
 6. I'm told that no clean plan exists only if that's so.
 
 ## Other rules
-- A ghost isn't compared with its own sources, since that only repeats another check. For example,
-  2a-b is as far from a as b is.
+- A ghost isn't compared with its own sources. That's left to another check, and its distance. For
+  example, 2a-b is as far from a as b is, so only the direct distance keeps them apart.
 - A gap of exactly the required distance is far enough.
 - The same show and effort always get the same plan. Any change to the show may move every setting.
   To hold a microphone still, give it that one channel.
@@ -31,7 +36,7 @@
 - Each clash is printed once, with all its scenes. One coincidence can hit several microphones, and
   then it's a clash for each. If one of its scenes has a semicolon in its name, each gets a line.
 - Microphones that are never live together may share a channel. The plan moves them apart where a
-  free channel allows, and prints a note for those that still share. A spare gets no such note.
+  free channel allows, and prints a note for those that still share.
 - A microphone that's in no scene gets a setting and a note. A scene may be empty.
 - Spares are at least the direct distance from their microphone's setting and from each other.
 - A unit's steps count up from the low end of its range, and the high end needn't be on a step.

@@ -60,6 +60,7 @@ Switching off any one of those microphones in those scenes removes that clash.
 - A plan is called clean exactly when every signal above keeps its distance in every scene.
 - The verdict is that no clean plan exists only if no choice of permitted channels is clean.
 - A microphone that moves to one of its spares is in no clash, if the others stay where they are.
+  A clean plan is then still clean.
 - Each microphone's row is made from its own name, setting and spares.
 - The list of clashes has every clash and nothing else. Each one has just the scenes in which all of
   its microphones are live, and there's at least one.
@@ -71,11 +72,14 @@ of memory on a huge show.
 
 **Only tested:**
 - Reading the show. Generated shows are typed with varied units, spacing, case and order of lines,
-  and have to read back the same.
+  and have to read back the same. With a stray colon, `#` or line break of the kinds that NOTES.md
+  gives, they have to be refused or read whole. Other slips may pass, so check the Live column.
 - Turning the verdict, rows and clashes into text, and the scene table, notes and exit code. For
   generated shows of up to ten microphones, the printed page is read back and compared with the plan,
   and with clashes that are worked out separately.
 - Finding a clean plan and spares where they exist, which is compared with trying every choice on
   small shows. The search may give up, and then says so.
+- Doing without direct clashes where that's possible, and moving a microphone off a shared channel
+  if it has a free one. Both are tried on small generated shows.
 
 Nothing promises that a plan with clashes is the best possible.

@@ -15,7 +15,8 @@ import ./show_file
 //     scene Opening: Thandi, Sipho
 //     distance 2a-b: 100 kHz
 //
-// Exits with 0 if the plan is clean, 1 if clashes remain, and 2 if the show can't be read.
+// Exits with 0 if the plan is clean, 1 if clashes remain, 2 if the show can't be read, and 3 if
+// output was lost.
 data Options {
   show: cli.FileOrDash,
   effort: u16 = 10,  // how long to search, at about half a second each

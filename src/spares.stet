@@ -16,7 +16,7 @@ pub spec fn is_safe(show: Show, settings: [Hz], mic: MicId, spare: Hz) -> Bool {
   }
 }
 
-// What the technician relies on, in words that share nothing with the code that finds clashes.
+// What the technician relies on, said without `involves` or `is_clash`.
 pub proof fn a_spare_keeps_a_plan_clean(show: Show, settings: [Hz], mic: MicId, spare: Hz) {
   require mic < settings.size, is_clean_plan(show, settings), is_safe(show, settings, mic, spare)
   claim is_clean_plan(show, settings[..mic] + [spare] + settings[mic + 1..])
