@@ -33,6 +33,7 @@
   To hold a microphone still, give it that one channel.
 - Permits add up. They may overlap, and how they're ordered or divided doesn't change the plan.
 - Where clashes remain, the search avoids direct ones first, and then tries for the fewest ghosts.
+  It spends a moment on the direct ones even at `--effort 0`.
 - Each clash is printed once, with all its scenes. One coincidence can hit several microphones, and
   then it's a clash for each. If one of its scenes has a semicolon in its name, each gets a line.
 - Microphones that are never live together may share a channel. The plan moves them apart where a

@@ -32,6 +32,9 @@ const last_temperature = 0.3
 // A show with few possible plans stops early, since more moves would only repeat them.
 const most_work_per_plan = 10_000.0
 
+// However low the effort, avoiding a direct clash is worth this much, about a tenth of a second.
+const least_spacing_work = 10_000_000
+
 // `cost` is the sum of the clashes' penalties, so it's 0 if the plan is clean.
 type Candidate { settings: List<Hz>, cost: Int }
 
@@ -53,7 +56,8 @@ pub fn search(show: Show, edit solver: Solver, work_limit: Int) -> List<Hz> {
   }
 
   // Making room for a microphone can take several moves at once, which a round won't find.
-  if best.cost >= penalty(:direct) and spaced_out(show, work_limit / 10) is some(settings) {
+  spacing_work = max(work_limit / 10, least_spacing_work)
+  if best.cost >= penalty(:direct) and spaced_out(show, spacing_work) is some(settings) {
     found = cool(edit solver, work_per_round, edit rng, from: settings)
     if found.cost < best.cost { best = found }
   }

@@ -96,3 +96,7 @@ fn tightly_packed_show(seed: Int) -> Show {
 test "a small show gets no direct clash if it can do without" (seed: Int) {
   expect not has_direct_clash(tightly_packed_show(seed), 200_000)
 }
+
+test "a low effort still avoids a direct clash" {
+  expect not has_direct_clash(tightly_packed_show(each(-25, 513)), each(0, 200_000))
+}
