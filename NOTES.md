@@ -1,20 +1,7 @@
 # Notes
 
 ## Open questions about the spec
-- **Which combinations, and how far?** The spec names only "twice one minus another", and no
-  distance. The program checks every combination up to the third order, and the fifth-order 3a-2b.
-  The default distances are rules of thumb for analog microphones, and a show can change each one.
-- **Is a microphone retuned between scenes?** Taken as no. It has one frequency for the whole show,
-  and that frequency is checked scene by scene.
-- **Does a switched-off microphone's receiver count?** Taken as no, since its microphone may not be
-  blamed. A ghost can still open that receiver, so its fader has to be down.
-- **What is a spare channel?** Taken as another channel that one microphone can move to, with no
-  clash of its own, while all the others stay where they are.
-- **May a spare be on another microphone's channel?** Taken as yes, if the two are never live
-  together. The page doesn't warn of it, as it does for settings. Such spares could be marked, or
-  left out, which would leave some microphones with none.
-- **Does the whole signal have to be inside a permitted range?** Taken as no, only its center. Plans
-  and spares favor the very ends of a range, where half the signal is outside. A margin could be kept.
+None.
 
 ## Rules that must always hold
 1. Every frequency that I'm given, as a setting or a spare, is on that unit's tuning steps and inside
@@ -23,9 +10,22 @@
 3. Microphones are never blamed for a clash unless one scene has all of them switched on.
 4. Every clash that remains is shown to me, with an equation that adds up.
 5. Moving one microphone to one of its spares never gives it a clash.
-6. I'm told that no clean plan exists only if that's so.
+6. I'm told that no clean plan exists only if that's so, and that stays proved.
+7. A listed spare has a note exactly when it's less than the direct distance from another
+   microphone's setting.
 
 ## Other rules
+- Every combination up to the third order is checked, and the fifth-order 3a-2b. The default
+  distances are rules of thumb for analog microphones.
+- A microphone has one frequency for the whole show, and isn't retuned between scenes.
+- A switched-off microphone's receiver doesn't count. A ghost can still open it, so its fader has to
+  be down.
+- Only a signal's center has to be inside a permitted range.
+- A spare is another channel that one microphone can move to, with no clash of its own, while all the
+  others stay where they are. It may be on the channel of one that it's never live with.
+- A spare's note names every microphone that's set too close to it, in the show's order, even those in
+  no scene. These notes follow all the others, in the order of the microphones and then of their
+  spares. Two spares that are close to each other get no note.
 - A ghost isn't compared with its own sources. That's left to another check, and its distance. For
   example, 2a-b is as far from a as b is, so only the direct distance keeps them apart.
 - A gap of exactly the required distance is far enough.
