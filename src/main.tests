@@ -99,6 +99,19 @@ test "--spares says how many to list" with scenarios {
 
 fn refusal(message: Str) -> CommandResult { CommandResult { exit_code: 2, stderr: "{message}\n" } }
 
+test "a permit with an exception gets no plan on the forbidden range" with scenarios {
+  with_tool(() => {
+    (ann, solo) = ("mic Ann: 606 to 614 step 25 kHz", "scene Solo: Ann")
+    why = "labels can't hold ranges, and a permit's list starts after its last colon"
+    expect run_command("-", input: "{ann}\npermit 606 to 614 except: 608 to 609\n{solo}\n")
+      == refusal("mics: -: line 2: {why}")
+
+    labeled = "permit TV: 606 MHz  TO 614 MHz except: 608 to 609"
+    expect run_command("-", input: "{ann}\n{solo}\n{labeled}\n")
+      == refusal("mics: -: line 3: {why}")
+  })
+}
+
 test "a show that can't be read gets no plan" with scenarios {
   with_tool(() => {
     write_file("typo", trio)
