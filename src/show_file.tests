@@ -1,4 +1,5 @@
-import ./theater_shows { theater_show, typed }
+import random
+import ./theater_shows { pick, theater_show, typed }
 
 const valid = "permit: 863 to 865\nmic Ann: 863.1\nscene One: Ann\n"
 
@@ -132,9 +133,41 @@ test "a mistyped scene is refused, or has everyone that it lists" (seed: Int, pl
 
 test "a mistyped permit is refused, or has every range that it lists" {
   ranges: List<Text> = ["606 to 614", "173.7 MHz TO 175.1 MHz", "863000 kHz to 865"]
-  list = with_slip(ranges, each(1..=3), each(stray_colons))
-  read = unless_refused("{valid}permit {each("TV", "Venue: hall")}: {list}", 4)
+  list = with_slip(ranges, each(1..=3), each(stray_colons + [" except: ", " (indoors): "]))
+  read = unless_refused("{valid}permit{each(" ", " TV: ", " Venue: hall: ")}{list}", 4)
   expect read is none or read == parse("{valid}permit: {ranges.join(", ")}")
+}
+
+const range_in_label = "labels can't hold ranges, and a permit's list starts after its last colon"
+
+// Joins one choice from each of `parts`, in any case and with any spacing.
+fn any_phrase(seed: Int, parts: [List<Text>]) -> Text {
+  var rng = random.new(seed), text = ""
+  spaces: List<Text> = ["", " ", " ", "   ", "\t", "\u{a0}", "\u{202f}"]
+  for choices in parts {
+    text.add(pick(edit rng, spaces))
+    for c in pick(edit rng, choices).chars {
+      text.add(if rng.chance(0.5) { "{c}".upper_ascii() } else { "{c}" })
+    }
+  }
+
+  text
+}
+
+const numbers: List<Text> = ["606", "7", "173.75", "863000", "606.", ".5", "+614", "6.1e2"]
+const units: List<Text> = ["", "khz", "mhz"]
+const label_words: List<Text> = ["", "tv", "tv:", "except", "up to", "(", "zoë,", "auto", "9:"]
+
+test "a range anywhere before a permit's last colon is refused" (seed: Int) {
+  label = any_phrase(seed, [label_words, numbers, units, ["to"], numbers, units, label_words])
+  expect complaint("{each("permit ", "PERMIT:", "permit : ")}{label}: 608 to 609") == range_in_label
+}
+
+test "a label with no range in it changes nothing" (seed: Int) {
+  not_to: List<Text> = [", up to", "to tv", "toronto", "auto", "mw to", "and", ": to", "to:"]
+  label = any_phrase(seed, [label_words, numbers, units, not_to, numbers, units, label_words])
+  expect parse("{valid}permit {label}: 608 to 609 # was 606 to 614: too wide")
+    == parse("{valid}permit: 608 to 609")
 }
 
 test "a name with a colon is read if it hides nothing" {
