@@ -49,5 +49,5 @@ None.
 - A show is refused, one mistake at a time, if it has no permit, microphone or scene, if a microphone
   has no permitted channel, or if a name is unknown or repeated. A decimal comma, as in 863,1, is
   refused too, so that it can't be read as a list.
-- A line's list starts after its last colon, so a scene can be called "Act 1: Dawn". The line is
-  refused if that would leave out a microphone or a range that's listed after an earlier colon.
+- A line's list starts after its last colon, so a scene can be called "Act 1: Dawn". A scene is
+  refused if that would leave out a microphone that's listed after an earlier colon.

@@ -30,6 +30,11 @@ The program knows nothing of the law, so enter the ranges that you're permitted 
 be at the very end of a range, so narrow the range if the whole signal has to fit inside it. If
 microphones overlap during a scene change, add a scene for that moment.
 
+A permit may have a label before its colon, but labels can't hold ranges. A permit is refused if a
+number (with or without kHz or MHz), "to" and a number come anywhere before its last colon, as in
+`permit 606 to 614 except: 608 to 609`, or even `permit TV 38 to 40: 606 to 630`. To leave a gap, list
+the ranges on each side of it.
+
 In each scene, these signals from live microphones a, b and c have to keep their distance from every
 other live microphone. A `distance` line changes one, and `0 kHz` turns its check off.
 

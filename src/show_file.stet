@@ -66,6 +66,12 @@ fn parse_entry(line: Int, content: Str) -> Entry {
     content.cut_last(':') else fail bad("expected a colon, as in 'permit: 863 to 865'")
 
   (keyword, name) = head.cut(' ')
+
+  // "permit: 606 to 614 except: 608 to 609" would permit just what it means to forbid.
+  if keyword.cut(':').0.equals_no_case_ascii("permit") and has_range(head) {
+    fail bad("labels can't hold ranges, and a permit's list starts after its last colon")
+  }
+
   items = if list.is_blank() { [] } else { list.split(',').map(item => copy unicode.trim(item)) }
   entry = Entry { line, keyword: keyword.lower_ascii(), name: unicode.trim(name else ""), items }
   if entry.keyword != "scene" and has_comma_between_digits(list) {
@@ -82,8 +88,25 @@ fn Entry.between_colons(self) -> List<Text> {
   rest.split_in(ascii_set(",;:")).map(part => copy unicode.trim(part))
 }
 
-fn left_out(item: Str) -> BadLine {
-  bad("'{item}' would be left out, since the list starts after the last colon")
+// Says whether a number, with or without its unit, is followed by "to" and a number.
+fn has_range(text: Str) -> Bool {
+  lower = text.lower_ascii()
+  parts = lower.split_text("to").map(part => unicode.trim(part))
+  for at in 1..parts.size {
+    if ends_with_frequency(parts[at - 1]) and starts_with_number(parts[at]) { return true }
+  }
+
+  false
+}
+
+fn ends_with_frequency(lower: Str) -> Bool {
+  number = lower.strip_suffix("khz") else lower.trim_suffix("mhz")
+  unicode.trim(number).trim_suffix(".").bytes.last() is some('0'..='9')
+}
+
+fn starts_with_number(text: Str) -> Bool {
+  unsigned = text.strip_prefix("+") else text.trim_prefix("-")
+  unsigned.trim_prefix(".").get(0) is some('0'..='9')
 }
 
 // South Africans often write 863,100 for 863.1, which mustn't be read as the two channels 863
@@ -117,10 +140,6 @@ fn Draft.add(edit self, entry: Entry) {
 
 // A permit's name is only a label for the file's reader.
 fn Draft.add_permit(edit self, entry: Entry) {
-  for part in entry.between_colons() {
-    if is_range(part) { fail left_out(part) }
-  }
-
   if entry.items.is_empty() { fail bad("expected a range, such as '863 to 865'") }
   for item in entry.items {
     (low, high) = parse_range(item)
@@ -163,7 +182,7 @@ fn Draft.add_scene(edit self, entry: Entry) {
 
   for part in entry.between_colons() {
     if @mic_ids.get(unicode.name_key(part)) is some(mic) and not live.has(mic) {
-      fail left_out(part)
+      fail bad("'{part}' would be left out, since the list starts after the last colon")
     }
   }
 
@@ -228,11 +247,6 @@ fn parse_range(text: Str) -> (Hz, Hz) {
   (low, high) = (parse_frequency(from), parse_frequency(to))
   if low > high { fail bad("the range '{text}' runs backward") }
   (low, high)
-}
-
-fn is_range(text: Str) -> Bool {
-  _ = parse_range(text) catch _ { return false }
-  true
 }
 
 fn parse_frequency(text: Str) -> Hz {

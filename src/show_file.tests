@@ -102,8 +102,10 @@ test "a decimal comma isn't taken for a list" {
 test "a second colon doesn't turn a list into a name" {
   expect complaint("scene Finale: Ann: Bo\nmic Bo: 863.2")
     == "'Ann' would be left out, since the list starts after the last colon"
-  expect complaint("permit TV: 606 to 614, except: 608 to 609")
-    == "'606 to 614' would be left out, since the list starts after the last colon"
+  expect complaint("permit TV: 606 to 614, except: 608 to 609") == range_in_label
+  expect complaint(
+    each("permit 606 to 614: the hall: 606 to 610", "permit TV 38 to 40: 606 to 630")
+  ) == range_in_label
 }
 
 // Returns none if the show is refused, and then expects the mistake to be on `line`.
@@ -176,7 +178,7 @@ test "a name with a colon is read if it hides nothing" {
     "scene Act 1: Ann leaves:",
     "scene Ann:",
     "scene Act 1: Scene 2: Ann\nmic 2: 864",
-    "permit 606 to 614: the hall: 606 to 610",
+    "permit 606: the hall: 606 to 610",
   )
 
   expect complaint(line) == "accepted"

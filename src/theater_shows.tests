@@ -130,7 +130,7 @@ fn Typist.line(edit self, keyword: Str, name: Str, items: [Text]) -> Text {
 fn Typist.permit_lines(edit self, permitted: [Span]) -> List<Text> {
   permitted.chunks(@rng.between(1, 3)).map(spans => {
     ranges = spans.map(span => @range(span.low, span.high))
-    @line("permit", @one_of(["", "TV gap", "1 to 900", "Venue: hall"]), ranges)
+    @line("permit", @one_of(["", "TV gap", "1, up to 900", "Venue: hall"]), ranges)
   })
 }
 
