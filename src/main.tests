@@ -112,6 +112,14 @@ test "a permit with an exception gets no plan on the forbidden range" with scena
   })
 }
 
+test "a cast that's behind a number sign gets no clean plan" with scenarios {
+  with_tool(() => {
+    solos = "permit: 863 to 865\nmic Ann: 863.5\nmic Bo: 863.5\nscene One: Ann\nscene Two: Bo"
+    expect run_command("-", input: "{solos}\nscene Act 1: # 3 Opening: Ann, Bo\n")
+      == refusal("mics: -: line 6: '#' starts a comment, and a scene's comment can't have a colon")
+  })
+}
+
 test "a show that can't be read gets no plan" with scenarios {
   with_tool(() => {
     write_file("typo", trio)
