@@ -207,6 +207,17 @@ test "a scene with a number sign is refused, or has its cast" (number: u16) {
   expect is_live != false
 }
 
+// Returns `line` with a number sign at each place after its first character, up to its last colon.
+fn with_number_sign(line: Str) -> Text {
+  at = each(1..=(line.find_last(':') else panic("there's a colon")))
+  line[..at] + each("#", " # ", "## ", "#no. ", "# 3 ") + line[at..]
+}
+
+test "a number sign anywhere before a scene's cast is refused" {
+  line = each("scene Act 1: Opening: Ann", "SCENE Act 1: Ann: Dawn: Ann, Bo", "scene Two: Ann: Ann")
+  expect complaint("{with_number_sign(line)}\nmic Bo: 864") != "accepted"
+}
+
 test "a show with any of Unicode's line breaks is refused, or read whole" (seed: Int, place: Size) {
   meant = theater_show(seed)
   lines = typed(meant, seed).lines().map(line => copy line)
