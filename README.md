@@ -35,6 +35,12 @@ number (with or without kHz or MHz), "to" and a number come anywhere before its 
 `permit 606 to 614 except: 608 to 609`, or even `permit TV 38 to 40: 606 to 630`. To leave a gap, list
 the ranges on each side of it.
 
+`#` starts a comment, so it can't be part of a name. A scene's line is refused if its comment has a
+colon, as in `scene Act 1: # 3 Opening: Ann, Bo`, since that may be hiding the cast.
+
+Other slips may pass, so check the settings against your permits, and the Live column against your
+scenes.
+
 In each scene, these signals from live microphones a, b and c have to keep their distance from every
 other live microphone. A `distance` line changes one, and `0 kHz` turns its check off.
 

@@ -120,6 +120,31 @@ test "a cast that's behind a number sign gets no clean plan" with scenarios {
   })
 }
 
+test "colons, numbers and comments that hide nothing are read" with scenarios {
+  with_tool(() => {
+    input = """
+      # Note: a comment on its own line
+      permit Channel 38, up to 50 mW: 606 to 614 # was: 606 to 622
+      mic Ann: 606.5 # owner: the school
+      scene Act 1: Bars 1 to 8: Ann # her solo
+      """
+
+    expect run_command("-", input: input) == CommandResult {
+      stdout: """
+        CLEAN: every checked combination keeps its distance in every scene.
+
+        Microphone  Set to (MHz)  Spares
+        Ann         606.500       -
+
+        Scene               Live  Result
+        Act 1: Bars 1 to 8     1  clean
+
+        {distances}
+        """,
+    }
+  })
+}
+
 test "a show that can't be read gets no plan" with scenarios {
   with_tool(() => {
     write_file("typo", trio)

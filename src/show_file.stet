@@ -40,16 +40,21 @@ fn parse_line(line: Int, text: Str) -> Entry? {
     fail bad("it has a line break that isn't LF or CR LF")
   }
 
-  (before, comment) = text.cut('#')
+  (before, after) = text.cut('#')
+  comment = after else ""
   content = unicode.trim(before).replace("\t", " ")
   if content.is_empty() { return none }
 
   // "scene Act 1: #3 Dawn: Ann" would be an empty scene. No other kind of line may be empty.
   entry = parse_entry(line, content)
-  if entry.keyword == "scene" and (comment else "").get(0) is some('0'..='9') {
+  if entry.keyword == "scene" and comment.get(0) is some('0'..='9') {
     fail bad(
       "'#' starts a comment, so write the number without it, or start the comment with a word"
     )
+  }
+
+  if entry.keyword == "scene" and comment.has(':') {
+    fail bad("'#' starts a comment, and a scene's comment can't have a colon")
   }
 
   entry

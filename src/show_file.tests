@@ -234,6 +234,9 @@ test "a comment that hides nothing is ignored" {
     "mic Bo: 864 #2 in the rack",
     "scene Two: Ann # 3 minutes, after #2",
     "scene Two: #nobody",
+    "# scene Two: Ann",
+    "mic Bo: 864 # owner: the school",
+    "distance 2a: 1 kHz # was: 50 kHz",
     "# Pasted\u{200e}\ttext\r\r\n",
   )
 

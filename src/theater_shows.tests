@@ -82,8 +82,10 @@ pub fn typed(show: Show, seed: Int) -> Text {
   ending = typist.one_of(["\n", "\r\n"])
   while kinds.any(lines => not lines.is_empty()) {
     edit lines = kinds[typist.rng.below(4)]
-    if not lines.is_empty() { text.add(lines.remove(0)) }
-    text.add(typist.one_of(["", "", " ", "# mic Extra: 606, 607", " # to: 5,5"]) + ending)
+    line = if lines.is_empty() { "" } else { lines.remove(0) }
+    comment = typist.one_of(["", "", " ", "# mic Extra: 606, 607", " # to: 5,5"])
+    is_scene = line.trim().lower_ascii().starts_with("scene")
+    text.add(line + (if is_scene { comment.replace(":", "") } else { comment }) + ending)
   }
 
   if typist.rng.chance(0.5) { text.trim_end() } else { text }
