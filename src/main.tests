@@ -120,6 +120,15 @@ test "a cast that's behind a number sign gets no clean plan" with scenarios {
   })
 }
 
+test "a number sign in a microphone's name is explained" with scenarios {
+  with_tool(() => {
+    expect run_command(
+      "-",
+      input: "permit: 863 to 865\nmic Handheld #1: 863\nscene Solo: Handheld\n",
+    ) == refusal("mics: -: line 2: '#' starts a comment, so the colon after it doesn't count")
+  })
+}
+
 test "colons, numbers and comments that hide nothing are read" with scenarios {
   with_tool(() => {
     input = """
