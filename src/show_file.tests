@@ -213,9 +213,17 @@ fn with_number_sign(line: Str) -> Text {
   line[..at] + each("#", " # ", "## ", "#no. ", "# 3 ") + line[at..]
 }
 
-test "a number sign anywhere before a scene's cast is refused" {
-  line = each("scene Act 1: Opening: Ann", "SCENE Act 1: Ann: Dawn: Ann, Bo", "scene Two: Ann: Ann")
-  expect complaint("{with_number_sign(line)}\nmic Bo: 864") != "accepted"
+test "a number sign anywhere before a line's list is refused, and said to start a comment" {
+  line = each(
+    "scene Act 1: Opening: Ann",
+    "SCENE Act 1: Ann: Dawn: Ann, Bo",
+    "scene Two: Ann: Ann",
+    "mic Handheld 1: 863",
+    "permit TV 38: 606 to 614",
+    "distance 2a-b: 1 kHz",
+  )
+
+  expect complaint("{with_number_sign(line)}\nmic Bo: 864").starts_with("'#' starts a comment")
 }
 
 test "a show with any of Unicode's line breaks is refused, or read whole" (seed: Int, place: Size) {
@@ -263,7 +271,7 @@ test "refuses a bad scene" {
 }
 
 test "refuses any other bad line" {
-  expect complaint("permit 863 to 865").starts_with("expected a colon")
+  expect complaint("permit 863 to 865{each("", " # free")}").starts_with("expected a colon")
   expect complaint(each("permit:", "permit: 863")).starts_with("expected a range")
   expect complaint("mike Bo: 864").starts_with("expected permit, mic, scene or distance")
   expect complaint("mic \u{1b}[2J: 864") == "it has a control character"
