@@ -36,7 +36,8 @@ number (with or without kHz or MHz), "to" and a number come anywhere before its 
 the ranges on each side of it.
 
 `#` starts a comment, so it can't be part of a name. A scene's line is refused if its comment has a
-colon, as in `scene Act 1: # 3 Opening: Ann, Bo`, since that may be hiding the cast.
+colon, as in `scene Act 1: # 3 Opening: Ann, Bo`, since that may be hiding the cast. So is any line
+that has text before its `#` and a colon only after it, as in `mic Handheld #1: 863`.
 
 Other slips may pass, so check the settings against your permits, and the Live column against your
 scenes.

@@ -44,6 +44,9 @@ fn parse_line(line: Int, text: Str) -> Entry? {
   comment = after else ""
   content = unicode.trim(before).replace("\t", " ")
   if content.is_empty() { return none }
+  if comment.has(':') and not content.has(':') {
+    fail bad("'#' starts a comment, so the colon after it doesn't count")
+  }
 
   // "scene Act 1: #3 Dawn: Ann" would be an empty scene. No other kind of line may be empty.
   entry = parse_entry(line, content)
