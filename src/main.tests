@@ -87,6 +87,57 @@ test "a search that was cut short says so" with scenarios {
   })
 }
 
+test "three microphones with room for two get no false hope" with scenarios {
+  with_tool(() => {
+    cramped = """
+      permit: 606 to 630, 863 to 865
+      mic A: 606 to 630 step 3.1 MHz
+      mic B: 606 to 630 step 2.9 MHz
+      mic C: 606 to 630 step 2.3 MHz
+      mic D: 606 to 630 step 1.9 MHz
+      mic E: 606 to 630 step 1.7 MHz
+      mic X: 863.1 to 863.7 step 25 kHz
+      mic Y: 863.1 to 863.7 step 25 kHz
+      mic Z: 863.1 to 863.7 step 25 kHz
+      scene Finale: A, B, C, D, E, X, Y, Z
+      """
+
+    outcome = run_command("- --effort 0", input: cramped)
+    expect outcome.exit_code == 1
+    expect checked_page(show_file.parse(cramped), outcome.stdout).headline
+      == "NOT CLEAN: no clean plan exists with these channels, ranges and scenes."
+  })
+}
+
+test "two microphones that can't be kept apart get no false hope, and still get a plan"
+    with scenarios {
+  with_tool(() => {
+    mics = "mic Ann: 606.5\nmic Bo: 863.1\nmic Cas: 863.3"
+    duet = "permit: 606 to 614, 863 to 865\n{mics}\nscene Solo: Ann\nscene Duet: Bo, Cas\n"
+    expect run_command("--effort 0 -", input: duet) == CommandResult {
+      exit_code: 1,
+      stdout: """
+        NOT CLEAN: no clean plan exists with these channels, ranges and scenes.
+
+        Microphone  Set to (MHz)  Spares
+        Ann         606.500       -
+        Bo          863.100       -
+        Cas         863.300       -
+
+        Scene  Live  Result
+        Solo      1  clean
+        Duet      2  1 clash
+
+        1 clash, with frequencies in MHz:
+          Bo (863.100)
+            is 200 kHz from Cas (863.300) and needs 350 kHz, in Duet
+
+        {distances}
+        """,
+    }
+  })
+}
+
 test "--spares says how many to list" with scenarios {
   with_tool(() => {
     solo = "permit: 606 to 614\nmic Ann: 600 to 630 step 25 kHz\nscene Solo: Ann"
