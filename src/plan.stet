@@ -59,6 +59,9 @@ pub fn make(show: Show, work: Size, spare_count: Size) -> Plan {
     every settings: List<Hz> { not is_clean_plan(show, settings) }
   }
 
+  // A longer search is never suggested if two or three microphones of a scene can't be kept apart.
+  claim if result.verdict is :not_found { show.has_room_in_every_scene() }
+
   // A scene lists all the clashes between its live microphones, and blames no others.
   claim result.clashes.size == show.scenes.size
   claim every at, scene in show.scenes {

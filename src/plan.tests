@@ -4,7 +4,9 @@ import ./frequency { Span }
 import ./mix { Distances }
 import ./show { Mic, Scene }
 import ./show_file
-import ./small_shows { model_channels, model_clashes, model_has_clean_plan, small_show }
+import ./small_shows {
+  model_channels, model_clashes, model_has_clean_plan, model_is_cramped, small_show,
+}
 
 const even_trio = "permit: 600 to 700\nmic A: 606\nmic B: 607\nmic C: 608\n"
 
@@ -26,6 +28,20 @@ test "whatever the effort, the plan agrees with the model" (seed: Int, work: u16
   expect (plan.verdict is :clean) == model_clashes(small, plan.settings).is_empty()
   if plan.verdict is :impossible { expect not model_has_clean_plan(small) }
   for in_scene in plan.clashes { expect Set.of(in_scene).size == in_scene.size }
+}
+
+type Spacing = Int where 0 <= it <= 12
+
+test "whatever the effort, a scene with no room for two or three has no clean plan" (
+  seed: Int,
+  direct: Spacing,
+  work: u8,
+) {
+  var small = small_show(seed)
+  small.distances.set(:direct, direct)
+  verdict = make(small, work, 0).verdict
+  if model_is_cramped(small) { expect verdict == :impossible }
+  if verdict is :impossible { expect not model_has_clean_plan(small) }
 }
 
 test "a range that two permits cover is searched once" {

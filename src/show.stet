@@ -42,6 +42,39 @@ pub spec fn Show.has_together(self, a: MicId, b: MicId, c: MicId, d: MicId) -> B
   }
 }
 
+// Says whether these microphones can keep the direct distance apart on channels that they're
+// allowed. They needn't be different, so this covers two as well as three.
+pub spec fn Show.has_room_for(self, a: MicId, b: MicId, c: MicId) -> Bool {
+  require a < @mics.size, b < @mics.size, c < @mics.size
+
+  any x: Hz, y: Hz, z: Hz { @are_spaced(a, b, c, x, y, z) }
+}
+
+pub spec fn Show.are_spaced(self, a: MicId, b: MicId, c: MicId, x: Hz, y: Hz, z: Hz) -> Bool {
+  require a < @mics.size, b < @mics.size, c < @mics.size
+
+  direct = @distances.get(:direct)
+  @allows(a, x)
+    and @allows(b, y)
+    and @allows(c, z)
+    and (a == b or (x - y).abs() >= direct)
+    and (a == c or (x - z).abs() >= direct)
+    and (b == c or (y - z).abs() >= direct)
+}
+
+// Says whether there's room for any two or three microphones that are live together.
+pub spec fn Show.has_room_in_every_scene(self) -> Bool {
+  require @knows_every_live_mic()
+
+  every scene in @scenes {
+    every a in scene.live {
+      every b in scene.live {
+        every c in scene.live { not a <= b <= c or @has_room_for(a, b, c) }
+      }
+    }
+  }
+}
+
 pub fn Show.knows_every_live_mic(self) -> Bool {
   @scenes.all(scene => scene.live.all(mic => mic < @mics.size))
 }

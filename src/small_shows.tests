@@ -114,3 +114,28 @@ pub fn model_has_clean_plan(show: Show) -> Bool {
 
   plans.any(plan => model_clashes(show, plan).is_empty())
 }
+
+// Says whether two or three microphones of one scene can't keep the direct distance apart.
+pub fn model_is_cramped(show: Show) -> Bool {
+  for scene in show.scenes {
+    for a in scene.live {
+      for b in scene.live.filter(mic => mic != a) {
+        if not can_be_spaced(show, [a, b], []) { return true }
+        for c in scene.live.filter(mic => mic != a and mic != b) {
+          if not can_be_spaced(show, [a, b, c], []) { return true }
+        }
+      }
+    }
+  }
+
+  false
+}
+
+// Tries every channel for each of `mics`, away from those that are `taken`.
+fn can_be_spaced(show: Show, mics: [Size], taken: [Hz]) -> Bool {
+  mic = mics.first() else return true
+  model_channels(show, mic).any(channel => {
+    taken.all(other => not hits(show, :direct, other, channel))
+      and can_be_spaced(show, mics[1..], taken + [channel])
+  })
+}
