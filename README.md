@@ -57,8 +57,9 @@ A negative result counts as its opposite, and so `a+b`, `2a+b` and `a+b+c` are c
 
 ## When there's no clean plan
 
-The first line says whether none exists, or whether the search gave up. You get the least harmful
-plan that it found, with each clash like this:
+The first line says whether none exists, or whether the search gave up. If two or three microphones of
+one scene can't keep the direct distance apart on their permitted channels, it says that none exists,
+at any effort. Either way you get the least harmful plan that it found, with each clash like this:
 
     2 × Bongani (607.000) - Ann (606.000) = 608.000
       is 50 kHz from Cas (608.050) and needs 100 kHz, in Trio; Finale
@@ -71,6 +72,8 @@ Switching off any one of those microphones in those scenes removes that clash.
 - Every setting and spare is on its unit's tuning steps and inside a permitted range.
 - A plan is called clean exactly when every signal above keeps its distance in every scene.
 - The verdict is that no clean plan exists only if no choice of permitted channels is clean.
+- That's always the verdict if two or three microphones of one scene can't keep the direct distance
+  apart on their permitted channels.
 - A microphone that moves to one of its spares is in no clash, if the others stay where they are.
   A clean plan is then still clean.
 - Each microphone's row is made from its own name, setting and spares.

@@ -150,6 +150,23 @@ pub fn Channels.bounds(self) -> Span {
   bounds
 }
 
+// Returns the lowest channel and the highest, which may be below its run's limit.
+pub fn Channels.ends(self) -> Span {
+  require not @is_empty()
+  claim @has(result.low) and @has(result.high)
+  claim every frequency: Hz {
+    if @has(frequency) { result.has(frequency) }
+  }
+
+  var ends = Span { low: @runs[0].first, high: @runs[0].first }
+  for run in @runs {
+    last = run.channel(run.count() - 1)
+    ends = Span { low: min(ends.low, run.first), high: max(ends.high, last) }
+  }
+
+  ends
+}
+
 // Returns the channel that's farthest from its nearest point, or none if every channel is closer
 // than `at_least` to one. The lowest wins a tie.
 pub fn Channels.farthest_from(self, points: [Hz], at_least: Int) -> Hz? {

@@ -4,6 +4,7 @@ import ./anneal
 import ./backtrack
 import ./clashes { Combination, is_clean_plan, keep_their_distances }
 import ./frequency { Hz }
+import ./room
 import ./sharing
 import ./show { Show }
 import ./solver { Solver }
@@ -59,8 +60,8 @@ pub fn make(show: Show, work: Size, spare_count: Size) -> Plan {
     every settings: List<Hz> { not is_clean_plan(show, settings) }
   }
 
-  // A longer search is never suggested if two or three microphones of a scene can't be kept apart.
-  claim if result.verdict is :not_found { show.has_room_in_every_scene() }
+  // It's always said if two or three microphones of a scene can't keep the direct distance apart.
+  claim result.verdict is :impossible or show.has_room_in_every_scene()
 
   // A scene lists all the clashes between its live microphones, and blames no others.
   claim result.clashes.size == show.scenes.size
@@ -87,9 +88,10 @@ pub fn make(show: Show, work: Size, spare_count: Size) -> Plan {
   if not are_allowed(show, settings) { stop_for_forbidden_setting() }
 
   found = show.scenes.map(scene => clashes.among(scene.live, settings, show.distances))
+  proof room.a_clean_plan_needs_room(show, settings)
   verdict: Verdict = if found.all(in_scene => in_scene.is_empty()) {
     :clean
-  } else if outcome is :impossible {
+  } else if outcome is :impossible or not room.is_enough(show) {
     :impossible
   } else {
     :not_found

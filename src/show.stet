@@ -45,6 +45,8 @@ pub spec fn Show.has_together(self, a: MicId, b: MicId, c: MicId, d: MicId) -> B
 // Says whether these microphones can keep the direct distance apart on channels that they're
 // allowed. They needn't be different, so this covers two as well as three.
 pub spec fn Show.has_room_for(self, a: MicId, b: MicId, c: MicId) -> Bool {
+  opaque
+
   require a < @mics.size, b < @mics.size, c < @mics.size
 
   any x: Hz, y: Hz, z: Hz { @are_spaced(a, b, c, x, y, z) }
@@ -64,6 +66,8 @@ pub spec fn Show.are_spaced(self, a: MicId, b: MicId, c: MicId, x: Hz, y: Hz, z:
 
 // Says whether there's room for any two or three microphones that are live together.
 pub spec fn Show.has_room_in_every_scene(self) -> Bool {
+  opaque
+
   require @knows_every_live_mic()
 
   every scene in @scenes {
