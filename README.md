@@ -55,6 +55,13 @@ other live microphone. A `distance` line changes one, and `0 kHz` turns its chec
 
 A negative result counts as its opposite, and so `a+b`, `2a+b` and `a+b+c` are covered too.
 
+## Spares
+
+A spare may be on the channel of a microphone that's never live with its own. Each spare that's less
+than the direct distance from another microphone's setting gets a note:
+
+    Note: Ann's spare 864.900 takes turns on a channel with Bo, Cas. Switch one off before the other goes on.
+
 ## When there's no clean plan
 
 The first line says whether none exists, or whether the search gave up. If two or three microphones of
@@ -76,6 +83,8 @@ Switching off any one of those microphones in those scenes removes that clash.
   apart on their permitted channels.
 - A microphone that moves to one of its spares is in no clash, if the others stay where they are.
   A clean plan is then still clean.
+- A spare is picked for a note exactly when it's less than the direct distance from another
+  microphone's setting, and the note is given just those microphones.
 - Each microphone's row is made from its own name, setting and spares.
 - The list of clashes has every clash and nothing else. Each one has just the scenes in which all of
   its microphones are live, and there's at least one.
@@ -87,11 +96,12 @@ of memory on a huge show.
 
 **Only tested:**
 - Reading the show. Generated shows are typed with varied units, spacing, case and order of lines,
-  and have to read back the same. With a stray colon, `#` or line break of the kinds that NOTES.md
-  gives, they have to be refused or read whole. Other slips may pass, so check the Live column.
-- Turning the verdict, rows and clashes into text, and the scene table, notes and exit code. For
-  generated shows of up to ten microphones, the printed page is read back and compared with the plan,
-  and with clashes that are worked out separately.
+  and have to read back the same. With a stray colon, `#` or line break of the kinds that this page
+  and NOTES.md give, they have to be refused or read whole. Other slips may pass.
+- Turning the verdict, rows, clashes and notes on spares into text and putting them in order, and the
+  scene table, other notes and exit code. For generated shows of up to ten microphones, the printed
+  page is read back and compared with the plan, and with clashes and notes that are worked out
+  separately.
 - Finding a clean plan and spares where they exist, which is compared with trying every choice on
   small shows. The search may give up, and then says so.
 - Doing without direct clashes where that's possible, and moving a microphone off a shared channel

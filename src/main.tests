@@ -14,6 +14,8 @@ const trio = """
 const distances =
   "Distances (kHz): direct 350, 2a-b 100, a+b-c 50, 3a-2b 50, a-b 50, 2a 50, 3a 50\n"
 
+const advice = "Switch one off before the other goes on."
+
 fn with_tool(scene: fn()) { scenarios.run(main, autostart: false, scene) }
 
 test "prints a clean plan" with scenarios {
@@ -145,6 +147,73 @@ test "--spares says how many to list" with scenarios {
       .contains("606.000       608.000  610.000  614.000\n")
     expect run_command("- --spares 1", input: solo).stdout.contains("606.000       614.000\n")
     expect run_command("- --spares 0", input: solo).stdout.contains("606.000       -\n")
+  })
+}
+
+test "warns of a spare that's on another microphone's channel" with scenarios {
+  with_tool(() => {
+    solos =
+      "permit: 863 to 865\nmic Ann: 863.1, 864.9\nmic Bo: 864.9\nscene One: Ann\nscene Two: Bo\n"
+    expect run_command("-", input: solos) == CommandResult {
+      stdout: """
+        CLEAN: every checked combination keeps its distance in every scene.
+
+        Microphone  Set to (MHz)  Spares
+        Ann         863.100       864.900
+        Bo          864.900       -
+        A spare is clear only while every other microphone stays on its setting.
+
+        Scene  Live  Result
+        One       1  clean
+        Two       1  clean
+
+        Note: Ann's spare 864.900 takes turns on a channel with Bo. {advice}
+
+        {distances}
+        """,
+    }
+  })
+}
+
+test "notes on spares come last, and name just those that are too close" with scenarios {
+  with_tool(() => {
+    close_calls = """
+      permit: 606 to 614
+      mic Cas: 607.349
+      mic Ann: 606, 607, 611
+      mic Bo: 606.7
+      mic Dee: 607.35
+      mic Eve: 611.1
+      scene One: Ann
+      scene Two: Bo, Cas
+      scene Three: Dee
+      """
+
+    expect run_command("-", input: close_calls) == CommandResult {
+      stdout: """
+        CLEAN: every checked combination keeps its distance in every scene.
+
+        Microphone  Set to (MHz)  Spares
+        Cas         607.349       -
+        Ann         606.000       607.000  611.000
+        Bo          606.700       -
+        Dee         607.350       -
+        Eve         611.100       -
+        A spare is clear only while every other microphone stays on its setting.
+
+        Scene  Live  Result
+        One       1  clean
+        Two       2  clean
+        Three     1  clean
+
+        Note: Cas takes turns on a channel with Dee. {advice}
+        Note: Eve is in no scene, so it wasn't checked against anything.
+        Note: Ann's spare 607.000 takes turns on a channel with Cas, Bo. {advice}
+        Note: Ann's spare 611.000 takes turns on a channel with Eve. {advice}
+
+        {distances}
+        """,
+    }
   })
 }
 

@@ -40,7 +40,7 @@ pub fn checked_page(show: Show, text: Str) -> Page {
   expect sections[2][1..].map(row => cells(row)) == expected_scene_rows(show, expected)
 
   notes = text.lines().filter(line => line.starts_with("Note: ")).map(line => copy line)
-  expect notes == expected_notes(show, settings)
+  expect notes == expected_notes(show, settings) + expected_spare_notes(show, settings, rows)
   check_distances(show, sections[sections.size - 1].join("\n"))
 
   headline = sections[0].join("\n")
@@ -208,6 +208,29 @@ fn expected_notes(show: Show, settings: [Hz]) -> List<Text> {
     if not names.is_empty() {
       advice = "Switch one off before the other goes on."
       notes.push("Note: {mic.name} takes turns on a channel with {names.join(", ")}. {advice}")
+    }
+  }
+
+  notes
+}
+
+// Goes by the spares as they're printed in each microphone's row.
+fn expected_spare_notes(show: Show, settings: [Hz], rows: [List<Text>]) -> List<Text> {
+  var notes = List<Text>()
+  for id, row in rows {
+    for spare in row[2..].filter(cell => cell != "-") {
+      var names = List<Text>()
+      for other, setting in settings {
+        is_close = (setting - hertz(spare, 6)).abs() < show.distances.get(:direct)
+        if is_close and other != id { names.push(show.mics[other].name) }
+      }
+
+      if not names.is_empty() {
+        turns = "takes turns on a channel with {names.join(", ")}"
+        notes.push(
+          "Note: {row[0]}'s spare {spare} {turns}. Switch one off before the other goes on."
+        )
+      }
     }
   }
 

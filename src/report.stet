@@ -205,14 +205,21 @@ fn reminders(show: Show, plan: Plan) -> Text {
       text.add("Note: {mic.name} is in no scene, so it wasn't checked against anything.\n")
     }
 
-    names = sharing.sharers(show, plan.settings, id).map(other => copy show.mics[other].name)
-    if not names.is_empty() {
-      text.add("Note: {mic.name} takes turns on a channel with {names.join(", ")}.")
-      text.add(" Switch one off before the other goes on.\n")
-    }
+    others = sharing.sharers(show, plan.settings, id)
+    if not others.is_empty() { text.add(sharing_note(show, mic.name, others)) }
+  }
+
+  for each in sharing.shared_spares(show, plan.settings, plan.spares) {
+    subject = "{show.mics[each.mic].name}'s spare {in_mhz(each.spare)}"
+    text.add(sharing_note(show, subject, each.others))
   }
 
   text
+}
+
+fn sharing_note(show: Show, subject: Str, others: [MicId]) -> Text {
+  names = others.map(other => copy show.mics[other].name).join(", ")
+  "Note: {subject} takes turns on a channel with {names}. Switch one off before the other goes on.\n"
 }
 
 fn distance_list(show: Show) -> Text {

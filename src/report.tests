@@ -47,6 +47,16 @@ test "points out a shared channel, and a microphone that's in no scene" {
   expect not report_for("mic A: 606\nmic B: 606.2\nscene 1: A, B").contains("Note")
 }
 
+test "two spares on one channel get no note" {
+  text = report_for("mic A: 606, 610\nmic B: 607, 610\nscene 1: A\nscene 2: B")
+  expect text.count("610.000") == 2 and not text.contains("Note")
+}
+
+test "no spare gets a note if the direct distance is off" {
+  text = report_for("mic A: 606, 610\nmic B: 610\nscene 1: A\nscene 2: B\ndistance direct: 0 kHz")
+  expect text.count("610.000") == 2 and not text.contains("Note")
+}
+
 fn hertz_in(text: Str) -> Int {
   frequency.read(text.trim_chars(ascii_set("()"))) else panic("expected a frequency")
 }
@@ -103,4 +113,16 @@ test "the generated shows reach every signal, every verdict and clashes in just 
   }
 
   expect signals.size == 7 and headlines.size == 3 and is_partial
+}
+
+test "the generated shows reach spares with a note and spares without" {
+  var listed = 0, noted = 0
+  for seed in 0..100 {
+    drawn = theater_show(seed)
+    made = plan.make(drawn, 2000, 3)
+    listed += made.spares.sum(offered => offered.size)
+    noted += write(drawn, made).count("'s spare ")
+  }
+
+  expect 10 < noted < listed - 10
 }
