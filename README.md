@@ -27,8 +27,9 @@ plan, 1 if clashes remain, 2 for a mistake in the show or the command, and 3 if 
     distance 2a-b: 150 kHz
 
 The program knows nothing of the law, so enter the ranges that you're permitted to use. A setting may
-be at the very end of a range, so narrow the range if the whole signal has to fit inside it. If
-microphones overlap during a scene change, add a scene for that moment.
+be at the very end of a range, so narrow the range if the whole signal has to fit inside it, as
+examples/musical.show does by 100 kHz at both ends. If microphones overlap during a scene change, add
+a scene for that moment.
 
 A permit may have a label before its colon, but labels can't hold ranges. A permit is refused if a
 number (with or without kHz or MHz), "to" and a number come anywhere before its last colon, as in

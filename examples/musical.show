@@ -1,7 +1,10 @@
 # An example. Enter the ranges that your own licence or venue permits.
-permit Gap between TV stations: 606 to 614
-permit Licence-free: 863 to 865
-permit VHF: 173.7 to 175.1
+#
+# Only a signal's center has to be inside a range, and a signal is about 200 kHz wide. So each range
+# is narrowed by 100 kHz at both ends, to keep the whole signal inside what's permitted.
+permit Gap between TV stations: 606.1 to 613.9  # narrowed from 606 to 614
+permit Licence-free: 863.1 to 864.9             # narrowed from 863 to 865
+permit VHF: 173.8 to 175                        # narrowed from 173.7 to 175.1
 
 # Units that tune in steps, from their lowest frequency
 mic Thandi: 606 to 630 step 25 kHz

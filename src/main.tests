@@ -217,6 +217,22 @@ test "notes on spares come last, and name just those that are too close" with sc
   })
 }
 
+const example: [u8] = embed "../examples/musical.show"
+
+test "the example gets a clean plan, 100 kHz inside what's permitted" with scenarios {
+  with_tool(() => {
+    write_file("musical.show", example)
+    outcome = run_command("musical.show")
+    expect outcome.exit_code == 0
+
+    page = checked_page(show_file.parse(example.utf8_lossy()), outcome.stdout)
+    permitted = [(606_000, 614_000), (863_000, 865_000), (173_700, 175_100)]  // in kHz
+    for channel in page.settings + page.spares.flat_map(offered => copy offered) {
+      expect permitted.any(((low, high)) => 1000 * (low + 100) <= channel <= 1000 * (high - 100))
+    }
+  })
+}
+
 fn refusal(message: Str) -> CommandResult { CommandResult { exit_code: 2, stderr: "{message}\n" } }
 
 test "a permit with an exception gets no plan on the forbidden range" with scenarios {
