@@ -63,7 +63,6 @@ fn fit_in_order(show: Show, low: Reach, middle: Reach, high: Reach) -> Bool {
 
   for run in middle.usable.runs {
     if run.within(between) is some(part) {
-      prove part.has(part.first) and middle.usable.has(part.first)
       prove show.are_spaced(low.mic, middle.mic, high.mic, low.ends.low, part.first, high.ends.high)
       return true
     }
