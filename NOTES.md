@@ -1,7 +1,9 @@
 # Notes
 
 ## Open questions about the spec
-None.
+- With today's settings, "a run may take twice as long". Is that twice the time that `--effort` allows?
+  It's taken that way. So a show whose first clean plan comes at once may now spend its effort on
+  looking for fewer retunes.
 
 ## Rules that must always hold
 1. Every frequency that I'm given, as a setting or a spare, is on that unit's tuning steps and inside
@@ -13,6 +15,9 @@ None.
 6. I'm told that no clean plan exists only if that's so, and that stays proved.
 7. A listed spare has a note exactly when it's less than the direct distance from another
    microphone's setting.
+8. I'm told that the retunes are the fewest only if no clean plan has fewer.
+9. The retunes that are listed are exactly the microphones whose settings differ from today's.
+10. A clean page, given back with its unchanged show, retunes nothing, unless a `now` line overrides it.
 
 ## Other rules
 - Every combination up to the third order is checked, and the fifth-order 3a-2b. The default
@@ -29,15 +34,16 @@ None.
 - A ghost isn't compared with its own sources. That's left to another check, and its distance. For
   example, 2a-b is as far from a as b is, so only the direct distance keeps them apart.
 - A gap of exactly the required distance is far enough.
-- The same show and effort always get the same plan. Any change to the show may move every setting.
-  To hold a microphone still, give it that one channel.
+- The same show, today's settings and effort always get the same plan. Without today's settings, any
+  change to the show may move every setting. To hold a microphone still, give it that one channel.
 - Permits add up. They may overlap, and how they're ordered or divided doesn't change the plan.
 - Where clashes remain, the search avoids direct ones first, and then tries for the fewest ghosts.
   It spends a moment on the direct ones even at `--effort 0`.
 - Each clash is printed once, with all its scenes. One coincidence can hit several microphones, and
   then it's a clash for each. If one of its scenes has a semicolon in its name, each gets a line.
 - Microphones that are never live together may share a channel. The plan moves them apart where a
-  free channel allows, and prints a note for those that still share.
+  free channel allows, and prints a note for those that still share. With today's settings, it moves
+  only one that's new or is being retuned anyway.
 - A microphone that's in no scene gets a setting and a note. A scene may be empty.
 - Spares are at least the direct distance from their microphone's setting and from each other.
 - A unit's steps count up from the low end of its range, and the high end needn't be on a step.
@@ -51,3 +57,21 @@ None.
   refused too, so that it can't be read as a list.
 - A line's list starts after its last colon, so a scene can be called "Act 1: Dawn". A scene is
   refused if that would leave out a microphone that's listed after an earlier colon.
+
+## Other rules, with today's settings
+- They come from `now` lines, and for the other microphones from the page that `--from` names. One
+  with neither is new, and costs nothing. One whose old setting isn't allowed counts as a retune.
+- Clean comes first, then less harm, and then fewer retunes. Less harm is fewer direct clashes, however
+  close, and then fewer clashes in the list, where one that's in several scenes counts once.
+- The plan is clean if the same effort finds a clean plan without them, and is never more harmful than
+  that effort's plan. Nor is it more harmful than today's, if every microphone could stay.
+- Any effort finds the fewest retunes, and says so, if a clean plan needs at most one microphone set.
+  So does the default effort, for up to six microphones of ten channels each.
+- Putting any one retuned microphone back would be forbidden or more harmful.
+- A clean plan that retunes only those whose old settings aren't allowed is called the fewest.
+- A page is refused if a part of it is missing or out of order, if anything but blank lines comes
+  before or after it, if a row is out of line with its heading, or if it has a name twice. Line
+  endings and spaces at the end of a line don't matter. Only its names and settings are used.
+- A page that has none of the show's names is no mistake. Every microphone is then new, and each of
+  the page's gets the note that it's no longer in the show.
+- `--from` takes a file, and not `-`.
