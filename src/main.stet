@@ -14,6 +14,7 @@ import ./show_file
 //     mic Sipho: 863.1, 863.9, 864.5
 //     scene Opening: Thandi, Sipho
 //     distance 2a-b: 100 kHz
+//     now Thandi: 606.125
 //
 // Exits with 0 if the plan is clean, 1 if clashes remain, 2 if the show can't be read, and 3 if
 // output was lost.

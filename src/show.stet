@@ -7,7 +7,9 @@ import ./mix { Distances }
 // A microphone's position in the show's list.
 pub type MicId = Size
 
-pub data Mic { name: Text, tuning: Channels }
+// `today` is what it's set to now, which needn't be allowed. It's none if the microphone is new.
+pub data Mic { name: Text, tuning: Channels, today: Hz? = none }
+
 pub data Scene { name: Text, live: List<MicId> }
 
 pub data Show { permitted: List<Span>, mics: List<Mic>, scenes: List<Scene>, distances: Distances }

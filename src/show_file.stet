@@ -23,8 +23,8 @@ pub fn parse(text: Str) -> Show {
     if on_line(index + 1, () => parse_line(index + 1, line)) is some(entry) { entries.push(entry) }
   }
 
-  // Scenes are read last, so that one can name a microphone that's further down.
-  entries.sort_by(entry => entry.keyword == "scene")
+  // These are read last, so that one can name a microphone that's further down.
+  entries.sort_by(entry => entry.keyword == "scene" or entry.keyword == "now")
   var draft = Draft {}
   for entry in entries { on_line(entry.line, () => draft.add(entry)) }
   (take draft).finish()
@@ -142,7 +142,8 @@ fn Draft.add(edit self, entry: Entry) {
     "mic" => @add_mic(entry)
     "scene" => @add_scene(entry)
     "distance" => @add_distance(entry)
-    else => fail bad("expected permit, mic, scene or distance, and not '{entry.keyword}'")
+    "now" => @add_now(entry)
+    else => fail bad("expected permit, mic, scene, distance or now, and not '{entry.keyword}'")
   }
 }
 
@@ -175,6 +176,18 @@ fn Draft.add_mic(edit self, entry: Entry) {
   @show.mics.push(Mic { name: entry.name, tuning })
 }
 
+fn Draft.mic_called(self, name: Str) -> MicId {
+  @mic_ids.get(unicode.name_key(name)) else fail bad("no microphone is called '{name}'")
+}
+
+fn Draft.add_now(edit self, entry: Entry) {
+  id = @mic_called(entry.name)
+  edit mic = @show.mics[id]
+  if mic.today is not none { fail bad("'{entry.name}' already has a 'now' line") }
+  [setting] = entry.items else fail bad("expected one frequency, such as '863.125'")
+  mic.today = parse_frequency(setting)
+}
+
 fn Draft.add_scene(edit self, entry: Entry) {
   if entry.name.is_empty() { fail bad("a scene needs a name") }
   if not @scene_keys.add(unicode.name_key(entry.name)) {
@@ -183,7 +196,7 @@ fn Draft.add_scene(edit self, entry: Entry) {
 
   var live = List<MicId>()
   for name in entry.items {
-    mic = @mic_ids.get(unicode.name_key(name)) else fail bad("no microphone is called '{name}'")
+    mic = @mic_called(name)
     if live.has(mic) { fail bad("'{name}' is in this scene twice") }
     live.push(mic)
   }

@@ -1,4 +1,5 @@
 import random
+import ./small_shows { with_today }
 import ./theater_shows { pick, theater_show, typed }
 
 const valid = "permit: 863 to 865\nmic Ann: 863.1\nscene One: Ann\n"
@@ -41,6 +42,11 @@ test "reads every kind of line, in any order" {
 
 test "a show reads back the same, however it's typed" (seed: Int, spelling: Int) {
   meant = theater_show(seed)
+  expect parse(typed(meant, spelling)) == meant
+}
+
+test "so do today's settings" (seed: Int, spelling: Int) {
+  meant = with_today(theater_show(seed), seed)
   expect parse(typed(meant, spelling)) == meant
 }
 
@@ -270,10 +276,28 @@ test "refuses a bad scene" {
   expect complaint("scene: Ann") == "a scene needs a name"
 }
 
+test "a setting for today needn't be allowed, and may come before its microphone" {
+  expect parse("now ANN: 700000 kHz\n{valid}").mics[0].today == 700_000_000
+}
+
+test "refuses a bad setting for today" {
+  expect complaint("now Anne: 863.1") == "no microphone is called 'Anne'"
+  expect complaint(each("now: 863.1", "now Ann: 863.1: 863.2")).starts_with("no microphone")
+  expect complaint(each("now Ann:", "now Ann: 863.1, 863.2", "now Ann: 863.1,"))
+    == "expected one frequency, such as '863.125'"
+  expect complaint("now Ann: {each("0", "x", "863 to 865", "863 to 865 step 1 MHz", "863 864")}")
+    .starts_with("expected a radio frequency")
+  expect complaint("now Ann: 863,1").starts_with("write decimals with a point")
+  expect parse("now Ann: 863.1\n{valid}now ann: 863.1") fails Mistake {
+    line: 5,
+    message: "'ann' already has a 'now' line",
+  }
+}
+
 test "refuses any other bad line" {
   expect complaint("permit 863 to 865{each("", " # free")}").starts_with("expected a colon")
   expect complaint(each("permit:", "permit: 863")).starts_with("expected a range")
-  expect complaint("mike Bo: 864").starts_with("expected permit, mic, scene or distance")
+  expect complaint("mike Bo: 864").starts_with("expected permit, mic, scene, distance or now")
   expect complaint("mic \u{1b}[2J: 864") == "it has a control character"
   expect complaint("distance 4a: 1 kHz").starts_with("expected one of direct, 2a-b, a+b-c")
   expect complaint("distance direct: 350").starts_with("expected a distance with its unit")
@@ -287,5 +311,7 @@ test "a show needs a permit, a microphone and a scene" {
 }
 
 test "any line is either read or refused" (line: Text) {
-  _ = parse(valid + each("", "mic Bo: ", "permit: ", "distance 2a: ") + line) catch _ { return }
+  _ = parse(valid + each("", "mic Bo: ", "permit: ", "distance 2a: ", "now Ann: ") + line) catch _ {
+    return
+  }
 }

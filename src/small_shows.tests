@@ -105,6 +105,18 @@ pub fn random_settings(show: Show, seed: Int) -> List<Hz> {
   )
 }
 
+// Gives most microphones a setting for today. Some of those are off their steps or not permitted.
+pub fn with_today(take show: Show, seed: Int) -> Show {
+  var rng = random.stream(seed, 3)
+  (new, nudged) = (0.3 * F64(rng.below(2)), 0.3 * F64(rng.below(2)))
+  for mic, setting in random_settings(show, seed) {
+    if rng.chance(new) { continue }
+    show.mics[mic].today = if rng.chance(nudged) { setting + rng.between(1, 5) } else { setting }
+  }
+
+  show
+}
+
 pub fn model_has_clean_plan(show: Show) -> Bool {
   var plans: List<List<Hz>> = [[]]
   for mic in 0..show.mics.size {

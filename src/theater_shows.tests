@@ -76,12 +76,13 @@ pub fn typed(show: Show, seed: Int) -> Text {
     show.mics.map(mic => typist.mic_line(mic)),
     show.scenes.map(scene => typist.scene_line(scene, show.mics)),
     typist.distance_lines(show.distances),
+    show.mics.filter_map(mic => typist.now_line(mic)),
   ]
 
   var text = typist.one_of(["", "\u{feff}"])
   ending = typist.one_of(["\n", "\r\n"])
   while kinds.any(lines => not lines.is_empty()) {
-    edit lines = kinds[typist.rng.below(4)]
+    edit lines = kinds[typist.rng.below(5)]
     line = if lines.is_empty() { "" } else { lines.remove(0) }
     comment = typist.one_of(["", "", " ", "# mic Extra: 606, 607", " # to: 5,5"])
     is_scene = line.trim().lower_ascii().starts_with("scene")
@@ -143,6 +144,12 @@ fn Typist.mic_line(edit self, mic: Mic) -> Text {
   })
 
   @line("mic", mic.name, items)
+}
+
+fn Typist.now_line(edit self, mic: Mic) -> Text? {
+  setting = @frequency(try mic.today)
+  name = @any_case(mic.name)
+  @line("now", name, [setting])
 }
 
 fn Typist.scene_line(edit self, scene: Scene, mics: [Mic]) -> Text {
