@@ -6,19 +6,31 @@ import ./mix { Mix }
 import ./show { MicId, Show }
 import ./small_shows { model_channels, model_clashes }
 
-pub data Page { headline: Text, settings: List<Hz>, spares: List<List<Hz>>, clashes: List<Clash> }
+pub data Page {
+  headline: Text,
+  settings: List<Hz>,
+  spares: List<List<Hz>>,
+  clashes: List<Clash>,
+  says_fewest: Bool,
+}
 
 // `weights` has one for each microphone, and `scenes` has their names.
 pub data Clash { weights: List<Int>, victim: MicId, needed: Int, scenes: List<Text> }
 
 // Expects all that the page says to be true of `show`, and no clash to be left out.
 pub fn checked_page(show: Show, text: Str) -> Page {
-  sections = text.trim_end().split_text("\n\n").map(section => section.lines())
+  var sections = text.trim_end().split_text("\n\n").map(section => section.lines())
   rows = sections[1][1..].filter(line => not line.starts_with("A spare is")).map(row => cells(row))
   expect rows.map(row => copy row[0]) == show.mics.map(mic => copy mic.name)
   settings = rows.map(row => Hz(hertz(row[1], 6)))
   spares = rows.map(row => row[2..].filter(cell => cell != "-").map(cell => Hz(hertz(cell, 6))))
   check_channels(show, settings, spares)
+
+  var says_fewest = false
+  if show.mics.any(mic => mic.today is not none) {
+    paragraph = sections.remove(2)
+    says_fewest = check_retunes(show, settings, paragraph, text.starts_with("CLEAN"))
+  }
 
   var clashes = List<Clash>()
   if sections[3][0].ends_with("with frequencies in MHz:") {
@@ -45,7 +57,44 @@ pub fn checked_page(show: Show, text: Str) -> Page {
 
   headline = sections[0].join("\n")
   expect headline.starts_with(if expected.is_empty() { "CLEAN:" } else { "NOT CLEAN:" })
-  Page { headline, settings, spares, clashes }
+  Page { headline, settings, spares, clashes, says_fewest }
+}
+
+// Returns whether the paragraph calls its retunes the fewest.
+fn check_retunes(show: Show, settings: [Hz], paragraph: [Str], is_clean: Bool) -> Bool {
+  var count = 0, moves_an_allowed_one = false, expected = List<Text>()
+  for id, mic in show.mics {
+    if mic.today is some(today) {
+      if today == settings[id] { continue }
+      is_allowed = model_channels(show, id).has(today)
+      remark = if is_allowed { "" } else { " (old setting not allowed)" }
+      expected.push("  {mic.name}: {megahertz(today)} to {megahertz(settings[id])}{remark}")
+      count += 1
+      if is_allowed { moves_an_allowed_one = true }
+    } else {
+      expected.push("  {mic.name}: new, on {megahertz(settings[id])}")
+    }
+  }
+
+  expect paragraph[1..].map(line => copy line) == expected
+  if not is_clean {
+    expect paragraph[0] == "Retunes: {count}."
+    return false
+  }
+
+  if paragraph[0] == "Retunes: {count}, the fewest for a clean plan." { return true }
+  expect paragraph[0] == "Retunes: {count}. A higher --effort might find fewer."
+  expect moves_an_allowed_one
+  false
+}
+
+fn megahertz(hertz: Int) -> Text {
+  var text = "{hertz / 1_000_000}.{(hertz % 1_000_000).zero_pad(6)}"
+  for _ in 0..3 {
+    if text.ends_with("0") { _ = text.pop() }
+  }
+
+  text
 }
 
 fn check_channels(show: Show, settings: [Hz], spares: [List<Hz>]) {

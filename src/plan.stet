@@ -4,6 +4,7 @@ import ./anneal
 import ./backtrack
 import ./clashes { Combination, is_clean_plan, keep_their_distances }
 import ./frequency { Hz }
+import ./retunes
 import ./room
 import ./sharing
 import ./show { Show }
@@ -20,6 +21,7 @@ pub type Plan {
   pub readonly settings: List<Hz>,                // for each microphone
   pub readonly spares: List<List<Hz>>,            // for each microphone
   pub readonly clashes: List<List<Combination>>,  // for each scene
+  pub readonly has_fewest_retunes: Bool,          // of any clean plan
 }
 
 // Says whether each scene has just the clashes between its live microphones.
@@ -63,6 +65,21 @@ pub fn make(show: Show, work: Size, spare_count: Size) -> Plan {
   // It's always said if two or three microphones of a scene can't keep the direct distance apart.
   claim result.verdict is :impossible or show.has_room_in_every_scene()
 
+  // The retunes are called the fewest only if the plan is clean, and no clean plan has fewer.
+  claim if result.has_fewest_retunes {
+    result.verdict is :clean and every settings: List<Hz> {
+      if is_clean_plan(show, settings) {
+        retunes.needed_for(show, result.settings) <= retunes.needed_for(show, settings)
+      }
+    }
+  }
+
+  // They always are if a clean plan retunes only those that can't stay.
+  claim if result.verdict is :clean
+      and retunes.needed_for(show, result.settings) == retunes.unavoidable(show) {
+    result.has_fewest_retunes
+  }
+
   // A scene lists all the clashes between its live microphones, and blames no others.
   claim result.clashes.size == show.scenes.size
   claim every at, scene in show.scenes {
@@ -99,7 +116,9 @@ pub fn make(show: Show, work: Size, spare_count: Size) -> Plan {
 
   offered =
     List.filled_by(settings.size, mic => spares.pick(show, edit solver, settings, mic, spare_count))
-  Plan { verdict, settings, spares: offered, clashes: found }
+  has_fewest_retunes =
+    verdict is :clean and retunes.count(show, settings) <= retunes.count_unavoidable(show)
+  Plan { verdict, settings, spares: offered, clashes: found, has_fewest_retunes }
 }
 
 fn stop_for_forbidden_setting() -> never { panic("the search chose a channel that isn't allowed") }

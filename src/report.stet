@@ -5,6 +5,7 @@ import ./clashes { Combination }
 import ./frequency { Hz, in_khz, in_mhz }
 import ./mix { Mix }
 import ./plan { Plan, Verdict }
+import ./retunes { Change }
 import ./sharing
 import ./show { MicId, Show }
 
@@ -14,6 +15,7 @@ pub fn write(show: Show, plan: Plan) -> Text {
   sections: List<Text> = [
     headline(plan.verdict),
     settings_table(show, plan),
+    retune_list(show, plan),
     scene_table(show, plan),
     clash_list(show, plan),
     reminders(show, plan),
@@ -59,6 +61,31 @@ fn settings_rows(show: Show, plan: Plan) -> List<List<Text>> {
 
 fn spare_list(spares: [Hz]) -> Text {
   if spares.is_empty() { "-" } else { spares.map(spare => in_mhz(spare)).join("  ") }
+}
+
+fn retune_list(show: Show, plan: Plan) -> Text {
+  if not show.has_today() { return "" }
+
+  ending = if plan.has_fewest_retunes {
+    ", the fewest for a clean plan."
+  } else if plan.verdict is :clean {
+    ". A higher --effort might find fewer."
+  } else {
+    "."
+  }
+
+  var text = "Retunes: {retunes.count(show, plan.settings)}{ending}\n"
+  for change in retunes.changes(show, plan.settings) {
+    text.add("  {show.mics[change.mic].name}: {described(show, change)}\n")
+  }
+
+  text
+}
+
+fn described(show: Show, change: Change) -> Text {
+  from = change.from else return "new, on {in_mhz(change.to)}"
+  remark = if show.allows(change.mic, from) { "" } else { " (old setting not allowed)" }
+  "{in_mhz(from)} to {in_mhz(change.to)}{remark}"
 }
 
 fn scene_table(show: Show, plan: Plan) -> Text {

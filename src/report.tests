@@ -1,6 +1,6 @@
 import ./pages { checked_page }
 import ./show_file
-import ./small_shows { small_show }
+import ./small_shows { small_show, with_today }
 import ./theater_shows { theater_show }
 
 fn report_for(text: Str) -> Text {
@@ -98,6 +98,25 @@ test "the page is the plan's, and is true of the show" (seed: Int, work: u16) {
   page = checked_page(drawn, write(drawn, made))
   expect page.settings == made.settings and page.spares == made.spares
   expect page.headline.contains("no clean plan exists") == (made.verdict is :impossible)
+}
+
+test "so is a page with retunes" (seed: Int, work: u16) {
+  drawn = with_today(each(small_show(seed), theater_show(seed)), seed)
+  made = plan.make(drawn, work, 3)
+  page = checked_page(drawn, write(drawn, made))
+  expect page.settings == made.settings and page.spares == made.spares
+  expect page.says_fewest == (made.has_fewest_retunes and drawn.has_today())
+}
+
+test "lists those that are retuned or new, in the show's order and spelling" {
+  mics = "mic Dee: 608\nmic Cas: 607.0125\nmic Bo: 606\nscene S: Bo"
+  expect report_for("{mics}\nnow BO: 606\nnow CAS: 615").contains("""
+    Retunes: 1, the fewest for a clean plan.
+      Dee: new, on 608.000
+      Cas: 615.000 to 607.0125 (old setting not allowed)
+
+    Scene  Live
+    """)
 }
 
 test "the generated shows reach every signal, every verdict and clashes in just some scenes" {

@@ -27,6 +27,17 @@ pub fn Show.allows(self, mic: MicId, setting: Hz) -> Bool {
   @mics[mic].tuning.has(setting) and @permitted.any(range => range.has(setting))
 }
 
+pub fn Show.has_today(self) -> Bool { @mics.any(mic => mic.today is not none) }
+
+// Returns a microphone's setting today, if it's allowed to stay there.
+pub fn Show.home(self, mic: MicId) -> Hz? {
+  today = try @mics[mic].today
+  if @allows(mic, today) { today } else { none }
+}
+
+// Says whether `settings` leave a microphone where it is today.
+pub fn Show.stays(self, mic: MicId, settings: [Hz]) -> Bool { @mics[mic].today == settings[mic] }
+
 pub spec fn Show.allows_all(self, settings: [Hz]) -> Bool {
   settings.size == @mics.size and every mic, setting in settings { @allows(mic, setting) }
 }
