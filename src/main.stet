@@ -1,9 +1,10 @@
 import cli
 import io
 import system
+import ./page_file
 import ./plan
 import ./report
-import ./show_file
+import ./show_file { Mistake }
 
 // Picks wireless microphone frequencies that stay clear of each other's ghosts, scene by scene.
 //
@@ -16,28 +17,31 @@ import ./show_file
 //     distance 2a-b: 100 kHz
 //     now Thandi: 606.125
 //
-// Exits with 0 if the plan is clean, 1 if clashes remain, 2 if the show can't be read, and 3 if
-// output was lost.
+// Exits with 0 if the plan is clean, 1 if clashes remain, 2 if the show or the page can't be read,
+// and 3 if output was lost.
 data Options {
   show: cli.FileOrDash,
+  from: cli.File?,  // a page that was printed earlier, to retune as few of its settings as possible
   effort: u16 = 10,  // how long to search, at about half a second each
-  spares: u8 = 3,    // the most spare channels to list for a microphone
+  spares: u8 = 3,  // the most spare channels to list for a microphone
 }
 
-Options is cli.Cli { show as "SHOW" }
+Options is cli.Cli { show as "SHOW", from as "--from FILE" }
 
 const work_per_effort = 100_000_000
 
 fn main() -> u8 {
   options = cli.read<Options>("mics") catch e { return cli.report(e) }
-  contents = io.reader_or_stdin(options.show.path()).read_all() catch e {
-    return io.report(2, "mics: {options.show}: {e.reason}")
+  var show = show_file.parse(read_text(options.show.path())) catch mistake {
+    return io.report(2, "mics: {options.show}: {explained(mistake)}")
   }
 
-  text = contents.utf8() else return io.report(2, "mics: {options.show}: it isn't UTF-8 text")
-  show = show_file.parse(text) catch mistake {
-    place = if mistake.line is some(line) { "line {line}: " } else { "" }
-    return io.report(2, "mics: {options.show}: {system.unquoted_line(place + mistake.message)}")
+  if options.from is some(file) {
+    rows = page_file.parse(read_text(file.path())) catch mistake {
+      return io.report(2, "mics: {file}: {explained(mistake)}")
+    }
+
+    page_file.apply(rows, edit show)
   }
 
   found = plan.make(show, Int(options.effort) * work_per_effort, options.spares)
@@ -46,4 +50,18 @@ fn main() -> u8 {
   }
 
   if found.verdict is :clean { 0 } else { 1 }
+}
+
+// Reads standard input if there's no path.
+fn read_text(path: Path?) -> Text {
+  contents = io.reader_or_stdin(path).read_all() catch e {
+    fail Mistake { line: none, message: "{e.reason}" }
+  }
+
+  contents.into_text() else fail Mistake { line: none, message: "it isn't UTF-8 text" }
+}
+
+fn explained(mistake: Mistake) -> LogLine {
+  place = if mistake.line is some(line) { "line {line}: " } else { "" }
+  system.unquoted_line(place + mistake.message)
 }

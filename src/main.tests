@@ -304,3 +304,61 @@ test "a show that can't be read gets no plan" with scenarios {
     expect run_command("typo --effort -1").exit_code == 2
   })
 }
+
+test "a second now line for one microphone is refused" with scenarios {
+  with_tool(() => {
+    input = """
+      permit: 863 to 865
+      mic Ann: 863.1, 864.9
+      now Ann: 863.1
+      scene Solo: Ann
+      now ANN: 864.9
+      """
+
+    expect run_command("-", input: input)
+      == refusal("mics: -: line 5: 'ANN' already has a 'now' line")
+  })
+}
+
+test "a page that was cut short is refused" with scenarios {
+  with_tool(() => {
+    write_file(
+      "cut.txt",
+      """
+        CLEAN: every checked combination keeps its distance in every scene.
+
+        Microphone  Set to (MHz)  Spares
+        Handheld 2  606.500       609.200
+        """,
+    )
+
+    input = """
+      permit: 606.000 to 630.000
+      mic Handheld 2: 606.500, 609.200
+      mic Zed: 612.000
+      mic Mama Zodwa: 615.000, 607.700
+      scene Opening: Handheld 2, Zed, Mama Zodwa
+      """
+
+    expect run_command("--from cut.txt -", input: input)
+      == refusal("mics: cut.txt: it isn't one whole page from mics: expected the table of scenes")
+  })
+}
+
+test "a page that can't be read is refused, by its name" with scenarios {
+  with_tool(() => {
+    write_file("trio.show", "{trio}\nmic Cas: 613")
+    write_file("binary", [u8(255)])
+    expect run_command("trio.show --from absent") == refusal("mics: absent: no such file or folder")
+    expect run_command("trio.show --from binary") == refusal("mics: binary: it isn't UTF-8 text")
+  })
+}
+
+test "a page with none of the show's names makes every microphone new" with scenarios {
+  with_tool(() => {
+    write_file("old", run_command("-", input: "{trio}\nmic Cas: 608").stdout)
+    page = run_command("- --from old", input: "permit: 1 to 9\nmic Dee: 5\nscene S: Dee").stdout
+    expect page.contains("\nRetunes: 0, the fewest for a clean plan.\n  Dee: new, on 5.000\n")
+    expect page.count("is no longer in the show") == 3
+  })
+}

@@ -27,7 +27,7 @@ pub fn checked_page(show: Show, text: Str) -> Page {
   check_channels(show, settings, spares)
 
   var says_fewest = false
-  if show.mics.any(mic => mic.today is not none) {
+  if show.mics.any(mic => mic.today is not none) or not show.dropped.is_empty() {
     paragraph = sections.remove(2)
     says_fewest = check_retunes(show, settings, paragraph, text.starts_with("CLEAN"))
   }
@@ -239,7 +239,8 @@ fn expected_scene_rows(show: Show, clashes: [Clash]) -> List<List<Text>> {
 }
 
 fn expected_notes(show: Show, settings: [Hz]) -> List<Text> {
-  var notes = List<Text>()
+  var notes =
+    show.dropped.map(name => "Note: {name} is no longer in the show. Keep it switched off.")
   for id, mic in show.mics {
     its_scenes = show.scenes.filter(scene => scene.live.has(id))
     if its_scenes.is_empty() {

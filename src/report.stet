@@ -25,18 +25,18 @@ pub fn write(show: Show, plan: Plan) -> Text {
   sections.filter(each => not each.is_empty()).map(each => "{each.trim_end()}\n").join("\n")
 }
 
-table headline(verdict: Verdict) -> Str {
+pub table headline(verdict: Verdict) -> Str {
   :clean      => "CLEAN: every checked combination keeps its distance in every scene."
   :impossible => "NOT CLEAN: no clean plan exists with these channels, ranges and scenes."
   :not_found  => "NOT CLEAN: no clean plan was found. A higher --effort might find one."
 }
 
+pub const spare_warning = "A spare is clear only while every other microphone stays on its setting."
+
 fn settings_table(show: Show, plan: Plan) -> Text {
   heading: List<Text> = ["Microphone", "Set to (MHz)", "Spares"]
   var text = unicode.format_table([heading] + settings_rows(show, plan), [])
-  if plan.spares.any(offered => not offered.is_empty()) {
-    text.add("A spare is clear only while every other microphone stays on its setting.")
-  }
+  if plan.spares.any(offered => not offered.is_empty()) { text.add(spare_warning) }
 
   text
 }
@@ -227,6 +227,10 @@ fn labeled(show: Show, plan: Plan, mic: MicId) -> Text {
 // Points out where the plan relies on a microphone being off.
 fn reminders(show: Show, plan: Plan) -> Text {
   var text = ""
+  for name in show.dropped {
+    text.add("Note: {name} is no longer in the show. Keep it switched off.\n")
+  }
+
   for id, mic in show.mics {
     if not show.scenes.any(scene => scene.live.has(id)) {
       text.add("Note: {mic.name} is in no scene, so it wasn't checked against anything.\n")

@@ -12,7 +12,13 @@ pub data Mic { name: Text, tuning: Channels, today: Hz? = none }
 
 pub data Scene { name: Text, live: List<MicId> }
 
-pub data Show { permitted: List<Span>, mics: List<Mic>, scenes: List<Scene>, distances: Distances }
+pub data Show {
+  permitted: List<Span>,
+  mics: List<Mic>,
+  scenes: List<Scene>,
+  distances: Distances,
+  dropped: List<Text> = [],  // the names on an earlier page that the show no longer has
+}
 
 // Returns the channels that a microphone can tune to and is permitted to use.
 pub fn Show.usable_channels(self, mic: MicId) -> Channels { @mics[mic].tuning.within(@permitted) }
@@ -27,7 +33,10 @@ pub fn Show.allows(self, mic: MicId, setting: Hz) -> Bool {
   @mics[mic].tuning.has(setting) and @permitted.any(range => range.has(setting))
 }
 
-pub fn Show.has_today(self) -> Bool { @mics.any(mic => mic.today is not none) }
+// Says whether there was a `now` line or an earlier page, which always has at least one name.
+pub fn Show.has_today(self) -> Bool {
+  @mics.any(mic => mic.today is not none) or not @dropped.is_empty()
+}
 
 // Returns a microphone's setting today, if it's allowed to stay there.
 pub fn Show.home(self, mic: MicId) -> Hz? {
