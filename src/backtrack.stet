@@ -65,6 +65,28 @@ pub fn search(edit solver: Solver, work_limit: Int) -> Outcome {
   )
 }
 
+// The same, but only the microphones in `moving` are set, and the rest keep their `settings`. It
+// doesn't look for clashes among those that stay.
+pub fn search_around(
+  settings: [Hz],
+  moving: [MicId],
+  edit solver: Solver,
+  work_limit: Int,
+) -> Outcome {
+  everyone: List<MicId> = List.filled_by(settings.size, mic => mic)
+  placed = everyone.filter(mic => not moving.has(mic))
+  var waiting = List<Waiting>()
+  for mic in moving {
+    if solver.work > work_limit { return :gave_up }
+    free = solver.free_channels(mic, placed, settings)
+    if free.is_empty() { return :impossible }
+    waiting.push(Waiting { mic, free })
+  }
+
+  var attempt = Attempt { settings, placed, work_limit }
+  attempt.complete(waiting, edit solver)
+}
+
 fn Attempt.complete(edit self, take waiting: List<Waiting>, edit solver: Solver) -> Outcome {
   proved require @is_sound(solver.show, waiting)
   claim solver.show == old solver.show

@@ -362,3 +362,263 @@ test "a page with none of the show's names makes every microphone new" with scen
     expect page.count("is no longer in the show") == 3
   })
 }
+
+test "nothing is retuned just to stop sharing a channel" with scenarios {
+  with_tool(() => {
+    input = """
+      now ann: 863.1
+      now Bo: 863100 kHz
+      permit: 863.000 to 865.000
+      mic Ann: 863.100, 864.900
+      mic Bo: 863.100, 864.000
+      scene One: Ann
+      scene Two: Bo
+      """
+
+    expect run_command("--effort 0 -", input: input) == CommandResult {
+      stdout: """
+        CLEAN: every checked combination keeps its distance in every scene.
+
+        Microphone  Set to (MHz)  Spares
+        Ann         863.100       864.900
+        Bo          863.100       864.000
+        A spare is clear only while every other microphone stays on its setting.
+
+        Retunes: 0, the fewest for a clean plan.
+
+        Scene  Live  Result
+        One       1  clean
+        Two       1  clean
+
+        Note: Ann takes turns on a channel with Bo. {advice}
+
+        {distances}
+        """,
+    }
+  })
+}
+
+test "one retune is found at any effort" with scenarios {
+  with_tool(() => {
+    input = """
+      permit: 606.000 to 614.000
+      mic Ann: 606.000, 612.400
+      mic Bo: 607.000, 610.000
+      mic Cas: 608.000, 611.300
+      mic Dee: 611.500
+      scene Trio: Ann, Bo, Cas
+      scene Duet: Cas, Dee
+      now Ann: 606.000
+      now Bo: 607.000
+      now Cas: 608.000
+      now Dee: 611.500
+      """
+
+    expect run_command("--effort 0 --spares 0 -", input: input) == CommandResult {
+      stdout: """
+        CLEAN: every checked combination keeps its distance in every scene.
+
+        Microphone  Set to (MHz)  Spares
+        Ann         612.400       -
+        Bo          607.000       -
+        Cas         608.000       -
+        Dee         611.500       -
+
+        Retunes: 1, the fewest for a clean plan.
+          Ann: 606.000 to 612.400
+
+        Scene  Live  Result
+        Trio      3  clean
+        Duet      2  clean
+
+        {distances}
+        """,
+    }
+  })
+}
+
+test "an earlier page gives today's settings, and those that have left get a note" with scenarios {
+  with_tool(() => {
+    write_file(
+      "monday.txt",
+      """
+        CLEAN: every checked combination keeps its distance in every scene.
+
+        Microphone  Set to (MHz)  Spares
+        Handheld 2  606.500       609.200
+        Zed         612.000       -
+        Mama Zodwa  615.000       607.700
+        A spare is clear only while every other microphone stays on its setting.
+
+        Scene    Live  Result
+        Opening     3  clean
+
+        {distances}
+        """,
+    )
+
+    input = """
+      permit: 606.000 to 614.000
+      mic Dee: 606.600, 611.000
+      mic MAMA ZODWA: 615.000, 607.700
+      mic Handheld 2: 606.500, 609.200
+      mic Spare pack: 613.500
+      scene Opening: Handheld 2, Dee, MAMA ZODWA
+      """
+
+    expect run_command("--from monday.txt --spares 0 -", input: input) == CommandResult {
+      stdout: """
+        CLEAN: every checked combination keeps its distance in every scene.
+
+        Microphone  Set to (MHz)  Spares
+        Dee         611.000       -
+        MAMA ZODWA  607.700       -
+        Handheld 2  606.500       -
+        Spare pack  613.500       -
+
+        Retunes: 1, the fewest for a clean plan.
+          Dee: new, on 611.000
+          MAMA ZODWA: 615.000 to 607.700 (old setting not allowed)
+          Spare pack: new, on 613.500
+
+        Scene    Live  Result
+        Opening     3  clean
+
+        Note: Zed is no longer in the show. Keep it switched off.
+        Note: Spare pack is in no scene, so it wasn't checked against anything.
+
+        {distances}
+        """,
+    }
+  })
+}
+
+test "a now line overrides the page" with scenarios {
+  with_tool(() => {
+    write_file(
+      "tuesday.txt",
+      """
+        CLEAN: every checked combination keeps its distance in every scene.
+
+        Microphone  Set to (MHz)  Spares
+        Dee         611.000       -
+        MAMA ZODWA  607.700       -
+        Handheld 2  606.500       -
+        Spare pack  613.500       -
+
+        Retunes: 1, the fewest for a clean plan.
+          Dee: new, on 611.000
+          MAMA ZODWA: 615.000 to 607.700 (old setting not allowed)
+          Spare pack: new, on 613.500
+
+        Scene    Live  Result
+        Opening     3  clean
+
+        Note: Zed is no longer in the show. Keep it switched off.
+        Note: Spare pack is in no scene, so it wasn't checked against anything.
+
+        {distances}
+        """,
+    )
+
+    input = """
+      permit: 606.000 to 614.000
+      mic Dee: 606.600, 611.000
+      mic Mama Zodwa: 607.750
+      mic Handheld 2: 606.500, 609.200
+      mic Spare pack: 613.500
+      scene Opening: Handheld 2, Dee, Mama Zodwa
+      scene Bows: Spare pack
+      now handheld 2: 609.2
+      """
+
+    expect run_command("--from tuesday.txt --spares 0 -", input: input) == CommandResult {
+      stdout: """
+        CLEAN: every checked combination keeps its distance in every scene.
+
+        Microphone  Set to (MHz)  Spares
+        Dee         611.000       -
+        Mama Zodwa  607.750       -
+        Handheld 2  609.200       -
+        Spare pack  613.500       -
+
+        Retunes: 1, the fewest for a clean plan.
+          Mama Zodwa: 607.700 to 607.750 (old setting not allowed)
+
+        Scene    Live  Result
+        Opening     3  clean
+        Bows        1  clean
+
+        {distances}
+        """,
+    }
+  })
+}
+
+test "a new microphone goes where it takes the fewest retunes" with scenarios {
+  with_tool(() => {
+    input = """
+      permit: 606.000 to 630.000
+      mic Ann: 606.000, 620.300
+      mic Bo: 606.100, 622.900
+      mic Cas: 606.200, 625.100
+      mic Dee: 610.000, 613.700
+      mic Eve: 613.800, 628.300
+      mic Late: 606.100, 610.100
+      scene One: Ann, Late
+      scene Two: Bo, Late
+      scene Three: Cas, Late
+      scene Four: Dee, Eve, Late
+      now Ann: 606.000
+      now Bo: 606.100
+      now Cas: 606.200
+      now Dee: 610.000
+      now Eve: 613.800
+      """
+
+    expect run_command("--spares 0 -", input: input) == CommandResult {
+      stdout: """
+        CLEAN: every checked combination keeps its distance in every scene.
+
+        Microphone  Set to (MHz)  Spares
+        Ann         606.000       -
+        Bo          606.100       -
+        Cas         606.200       -
+        Dee         613.700       -
+        Eve         628.300       -
+        Late        610.100       -
+
+        Retunes: 2, the fewest for a clean plan.
+          Dee: 610.000 to 613.700
+          Eve: 613.800 to 628.300
+          Late: new, on 610.100
+
+        Scene  Live  Result
+        One       2  clean
+        Two       2  clean
+        Three     2  clean
+        Four      3  clean
+
+        Note: Ann takes turns on a channel with Bo, Cas. {advice}
+        Note: Bo takes turns on a channel with Cas. {advice}
+
+        {distances}
+        """,
+    }
+  })
+}
+
+test "a clean page, given back with its show, retunes nothing" (seed: Int) with scenarios {
+  with_tool(() => {
+    meant = theater_show(seed)
+    write_file("show", typed(meant, seed))
+    first = run_command("show --effort 0")
+    if first.exit_code != 0 { return }
+
+    write_file("page", first.stdout)
+    again = run_command("show --from page --effort {each(0, 10)}")
+    paragraph = "\nRetunes: 0, the fewest for a clean plan.\n"
+    expect again.exit_code == 0 and again.stdout.contains(paragraph)
+    expect again.stdout.replace(paragraph, "") == first.stdout
+  })
+}

@@ -3,6 +3,7 @@
 import ./anneal
 import ./backtrack
 import ./clashes { Combination, is_clean_plan, keep_their_distances }
+import ./fewest
 import ./frequency { Hz }
 import ./retunes
 import ./room
@@ -94,21 +95,20 @@ pub fn make(show: Show, work: Size, spare_count: Size) -> Plan {
   claim spares.stop_for_unsafe_spare never called
 
   var solver = Solver(show)
-  outcome = backtrack.search(edit solver, work / 5)
-  var settings = if outcome is :clean(found) {
-    found
+  proposal = if show.has_today() {
+    from_today(show, edit solver, work)
   } else {
-    anneal.search(show, edit solver, work)
+    from_scratch(show, edit solver, work)
   }
 
-  sharing.separate(show, edit solver, edit settings)
+  settings = proposal.settings
   if not are_allowed(show, settings) { stop_for_forbidden_setting() }
 
   found = show.scenes.map(scene => clashes.among(scene.live, settings, show.distances))
   proof room.a_clean_plan_needs_room(show, settings)
   verdict: Verdict = if found.all(in_scene => in_scene.is_empty()) {
     :clean
-  } else if outcome is :impossible or not room.is_enough(show) {
+  } else if proposal.is_hopeless or not room.is_enough(show) {
     :impossible
   } else {
     :not_found
@@ -116,9 +116,43 @@ pub fn make(show: Show, work: Size, spare_count: Size) -> Plan {
 
   offered =
     List.filled_by(settings.size, mic => spares.pick(show, edit solver, settings, mic, spare_count))
-  has_fewest_retunes =
-    verdict is :clean and retunes.count(show, settings) <= retunes.count_unavoidable(show)
+  has_fewest_retunes = verdict is :clean and retunes.count(show, settings) <= proposal.least_retunes
   Plan { verdict, settings, spares: offered, clashes: found, has_fewest_retunes }
+}
+
+// `is_hopeless` says that no plan is clean, and no clean plan has fewer than `least_retunes`.
+type Proposal { settings: List<Hz>, is_hopeless: Bool, least_retunes: Int }
+
+// Takes no notice of today's settings, or of the work that the solver has already done.
+fn from_scratch(show: Show, edit solver: Solver, work: Size) -> Proposal {
+  solver.work = 0
+  outcome = backtrack.search(edit solver, work / 5)
+  var settings = if outcome is :clean(found) {
+    found
+  } else {
+    anneal.search(show, edit solver, work)
+  }
+
+  sharing.separate(show, edit solver, edit settings, show.mic_ids())
+  Proposal { settings, is_hopeless: outcome is :impossible, least_retunes: 0 }
+}
+
+// From the default effort up, a small show is searched to the end, however many scenes it has.
+const work_to_finish_small_shows = 1_000_000_000
+
+fn from_today(show: Show, edit solver: Solver, work: Size) -> Proposal {
+  must_finish = work >= work_to_finish_small_shows and fewest.is_small(show)
+  exact = fewest.search(show, edit solver, if must_finish { Int.max_value() } else { work / 3 })
+  if exact.outcome is :clean(found) {
+    var settings = found
+    sharing.separate(show, edit solver, edit settings, retunes.moved_mics(show, found))
+    return Proposal { settings, is_hopeless: false, least_retunes: exact.at_least }
+  }
+
+  // This is the very search that runs without today's settings, so they never cost a clean plan.
+  fresh = from_scratch(show, edit solver, work)
+  is_hopeless = fresh.is_hopeless or exact.outcome is :impossible
+  Proposal { settings: fresh.settings, is_hopeless, least_retunes: exact.at_least }
 }
 
 fn stop_for_forbidden_setting() -> never { panic("the search chose a channel that isn't allowed") }

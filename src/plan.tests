@@ -6,7 +6,9 @@ import ./show { Mic, Scene }
 import ./show_file
 import ./small_shows {
   model_channels, model_clashes, model_has_clean_plan, model_is_cramped, small_show,
+  model_fewest_retunes, model_retunes, with_today,
 }
+import ./theater_shows { theater_show }
 
 const even_trio = "permit: 600 to 700\nmic A: 606\nmic B: 607\nmic C: 608\n"
 
@@ -115,4 +117,61 @@ test "a small show gets no direct clash if it can do without" (seed: Int) {
 
 test "a low effort still avoids a direct clash" {
   expect not has_direct_clash(tightly_packed_show(each(-25, 513)), each(0, 200_000))
+}
+
+test "whatever the effort, retunes are only called the fewest if they are" (seed: Int, work: u8) {
+  small = with_today(small_show(seed), seed)
+  plan = make(small, 10 * Int(work), 0)
+  least = model_fewest_retunes(small)
+  expect (plan.verdict is :clean) == model_clashes(small, plan.settings).is_empty()
+  if plan.has_fewest_retunes { expect least == model_retunes(small, plan.settings) }
+  if plan.verdict is :impossible { expect least is none }
+}
+
+test "the default effort finds a small show's fewest retunes, and says so" (seed: Int) {
+  small = with_today(small_show(seed), seed)
+  if model_fewest_retunes(small) is some(least) {
+    plan = make(small, 1_000_000_000, 0)
+    expect plan.has_fewest_retunes and model_retunes(small, plan.settings) == least
+  }
+}
+
+test "so does any effort, if only one microphone has to be set" (seed: Int, place: Size) {
+  var drawn = each(small_show(seed), theater_show(seed))
+  first = make(drawn, 20_000, 0)
+  if first.verdict is not :clean { return }
+
+  for mic, setting in first.settings { drawn.mics[mic].today = setting }
+  expect make(drawn, each(0, 20_000), 0).settings == first.settings
+
+  odd = place % drawn.mics.size
+  for today in model_channels(drawn, odd) + [1] {
+    drawn.mics[odd].today = today
+    var unchanged = copy first.settings
+    unchanged[odd] = today
+    can_stay = model_channels(drawn, odd).has(today) and model_clashes(drawn, unchanged).is_empty()
+    plan = make(drawn, 0, 0)
+    expect plan.has_fewest_retunes
+    expect model_retunes(drawn, plan.settings) == if can_stay { 0 } else { 1 }
+  }
+
+  drawn.mics[odd].today = none
+  plan = make(drawn, 0, 0)
+  expect plan.has_fewest_retunes and model_retunes(drawn, plan.settings) == 0
+}
+
+test "one that's set anyway gets a channel of its own" {
+  solos = show_file.parse("""
+    permit: 600 to 700
+    mic A: 606, 620
+    mic B: 606, 607
+    mic C: 606, 608
+    scene 1: A
+    scene 2: B
+    scene 3: C
+    now A: 606
+    now B: 599
+    """)
+
+  expect make(solos, 100_000, 0).settings == [606_000_000, 607_000_000, 608_000_000]
 }

@@ -28,6 +28,11 @@ pub fn count_unavoidable(show: Show) -> Int {
   show.mic_ids().count(mic => show.mics[mic].today is not none and show.home(mic) is none)
 }
 
+// Returns those that are new or retuned.
+pub fn moved_mics(show: Show, settings: [Hz]) -> List<MicId> {
+  show.mic_ids().filter(mic => not show.stays(mic, settings))
+}
+
 // A microphone that has to be set. `from` is none if it's new.
 pub data Change { mic: MicId, from: Hz?, to: Hz }
 

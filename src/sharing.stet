@@ -5,8 +5,8 @@ import ./frequency { Hz }
 import ./show { MicId, Show }
 import ./solver { Solver }
 
-// Moves each microphone that's close to another onto a free channel of its own, if it has one.
-pub fn separate(show: Show, edit solver: Solver, edit settings: List<Hz>) {
+// Moves each of `movable` that's close to another onto a free channel of its own, if it has one.
+pub fn separate(show: Show, edit solver: Solver, edit settings: List<Hz>, movable: [MicId]) {
   proved require solver.show == show, show.allows_all(settings)
   claim solver.show == show and show.allows_all(settings)
 
@@ -16,7 +16,7 @@ pub fn separate(show: Show, edit solver: Solver, edit settings: List<Hz>) {
   var has_moved = true
   while has_moved {
     has_moved = false
-    for mic in show.mic_ids() {
+    for mic in movable {
       others = settings[..mic] + settings[mic + 1..]
       if others.all(other => (other - settings[mic]).abs() >= spacing) { continue }
 

@@ -8,7 +8,7 @@ test "microphones that never meet get their own channels if there's room" {
   mics = "mic A: 606, 607\nmic B: 606, 607\nmic C: 606"
   solos = show_file.parse("permit: 600 to 700\n{mics}\nscene 1: A\nscene 2: B\nscene 3: C")
   var solver = Solver(solos), settings = List.filled(3, Hz(606_000_000))
-  separate(solos, edit solver, edit settings)
+  separate(solos, edit solver, edit settings, solos.mic_ids())
   expect settings == [607_000_000, 606_000_000, 606_000_000]
   expect sharers(solos, settings, 0).is_empty()
   expect sharers(solos, settings, 1) == [2]
@@ -18,7 +18,7 @@ test "separating them never adds a clash" (seed: Int) {
   small = small_show(seed)
   var solver = Solver(small), settings = random_settings(small, seed)
   before = model_clashes(small, settings)
-  separate(small, edit solver, edit settings)
+  separate(small, edit solver, edit settings, small.mic_ids())
   expect model_clashes(small, settings).all(clash => before.has(clash))
   for mic, setting in settings { expect model_channels(small, mic).has(setting) }
 }
@@ -29,7 +29,7 @@ test "a microphone takes a channel that a later one has left" {
     show_file.parse("permit: 600 to 700\n{mics}\nscene 1: A\nscene 2: B\nscene 3: C\nscene 4: D")
   var solver = Solver(solos)
   var settings: List<Hz> = [606_000_000, 606_000_000, 607_300_000, 607_600_000]
-  separate(solos, edit solver, edit settings)
+  separate(solos, edit solver, edit settings, solos.mic_ids())
   expect settings == [607_000_000, 606_000_000, 610_000_000, 607_600_000]
 }
 
@@ -37,7 +37,7 @@ test "a microphone is left sharing only if it has no free channel of its own" (s
   var drawn = theater_show(seed)
   for edit scene in drawn.scenes { scene.live.truncate(3) }  // Few meet, so many can share.
   var solver = Solver(drawn), settings = random_settings(drawn, seed)
-  separate(drawn, edit solver, edit settings)
+  separate(drawn, edit solver, edit settings, drawn.mic_ids())
 
   for mic, setting in settings {
     others = settings[..mic] + settings[mic + 1..]

@@ -117,14 +117,33 @@ pub fn with_today(take show: Show, seed: Int) -> Show {
   show
 }
 
-pub fn model_has_clean_plan(show: Show) -> Bool {
+pub fn model_plans(show: Show) -> List<List<Hz>> {
   var plans: List<List<Hz>> = [[]]
   for mic in 0..show.mics.size {
     channels = model_channels(show, mic)
     plans = plans.flat_map(plan => channels.map(channel => plan + [channel]))
   }
 
-  plans.any(plan => model_clashes(show, plan).is_empty())
+  plans
+}
+
+pub fn model_has_clean_plan(show: Show) -> Bool {
+  model_plans(show).any(plan => model_clashes(show, plan).is_empty())
+}
+
+pub fn model_retunes(show: Show, settings: [Hz]) -> Int {
+  var count = 0
+  for id, mic in show.mics {
+    if mic.today is some(today) and today != settings[id] { count += 1 }
+  }
+
+  count
+}
+
+// Returns none if no plan is clean.
+pub fn model_fewest_retunes(show: Show) -> Int? {
+  plans = model_plans(show).sorted_by(plan => model_retunes(show, plan))
+  model_retunes(show, try plans.first_where(plan => model_clashes(show, plan).is_empty()))
 }
 
 // Says whether two or three microphones of one scene can't keep the direct distance apart.
