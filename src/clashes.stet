@@ -275,11 +275,7 @@ pub fn involve(mic: MicId, live: [MicId], settings: [Hz], distances: Distances) 
     if x.involves(mic) and x.is_among(live) { not x.is_clash(settings, distances) }
   }
 
-  if not live.has(mic) { return false }
-  found = with_roles([mic], live, live, live, settings, distances)
-    + with_roles(live, [mic], live, live, settings, distances)
-    + with_roles(live, live, [mic], live, settings, distances)
-    + with_roles(live, live, live, [mic], settings, distances)
+  found = involving(mic, live, settings, distances)
   prove if not found.is_empty() {
     found.has(found[0])
       and found[0].involves(mic)
@@ -288,6 +284,25 @@ pub fn involve(mic: MicId, live: [MicId], settings: [Hz], distances: Distances) 
   }
 
   not found.is_empty()
+}
+
+// Returns the clashes that one microphone is in, some of them more than once.
+pub fn involving(
+  mic: MicId,
+  live: [MicId],
+  settings: [Hz],
+  distances: Distances,
+) -> List<Combination> {
+  proved require all_have_settings(live, settings)
+  claim every x: Combination {
+    result.has(x) == (x.involves(mic) and x.is_among(live) and x.is_clash(settings, distances))
+  }
+
+  if not live.has(mic) { return [] }
+  with_roles([mic], live, live, live, settings, distances)
+    + with_roles(live, [mic], live, live, settings, distances)
+    + with_roles(live, live, [mic], live, settings, distances)
+    + with_roles(live, live, live, [mic], settings, distances)
 }
 
 // Returns the clashes whose victim and sources come from these four lists.

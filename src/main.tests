@@ -622,3 +622,51 @@ test "a clean page, given back with its show, retunes nothing" (seed: Int) with 
     expect again.stdout.replace(paragraph, "") == first.stdout
   })
 }
+
+test "with no clean plan, only what lessens the harm is retuned" with scenarios {
+  with_tool(() => {
+    input = """
+      permit: 606.000 to 614.000
+      permit: 863.000 to 865.000
+      mic Ann: 606.000, 609.500
+      mic Bo: 863.100
+      mic Cas: 863.300
+      mic Dee: 606.200
+      mic Eve: 611.000, 613.000
+      scene Duet: Bo, Cas
+      scene Trio: Ann, Dee, Eve
+      now Ann: 606.000
+      now Bo: 863.100
+      now Cas: 863.300
+      now Dee: 606.200
+      now Eve: 611.000
+      """
+
+    expect run_command("--spares 0 -", input: input) == CommandResult {
+      exit_code: 1,
+      stdout: """
+        NOT CLEAN: no clean plan exists with these channels, ranges and scenes.
+
+        Microphone  Set to (MHz)  Spares
+        Ann         609.500       -
+        Bo          863.100       -
+        Cas         863.300       -
+        Dee         606.200       -
+        Eve         611.000       -
+
+        Retunes: 1.
+          Ann: 606.000 to 609.500
+
+        Scene  Live  Result
+        Duet      2  1 clash
+        Trio      3  clean
+
+        1 clash, with frequencies in MHz:
+          Bo (863.100)
+            is 200 kHz from Cas (863.300) and needs 350 kHz, in Duet
+
+        {distances}
+        """,
+    }
+  })
+}

@@ -5,6 +5,7 @@ import ./backtrack
 import ./clashes { Combination, is_clean_plan, keep_their_distances }
 import ./fewest
 import ./frequency { Hz }
+import ./harm
 import ./retunes
 import ./room
 import ./sharing
@@ -151,8 +152,13 @@ fn from_today(show: Show, edit solver: Solver, work: Size) -> Proposal {
 
   // This is the very search that runs without today's settings, so they never cost a clean plan.
   fresh = from_scratch(show, edit solver, work)
+  var plans: List<List<Hz>> = [fresh.settings]
+  if show.unchanged_plan() is some(today) { plans.push(today) }
+
+  var settings = harm.least(show, plans)
+  harm.settle(show, edit solver, edit settings)
   is_hopeless = fresh.is_hopeless or exact.outcome is :impossible
-  Proposal { settings: fresh.settings, is_hopeless, least_retunes: exact.at_least }
+  Proposal { settings, is_hopeless, least_retunes: exact.at_least }
 }
 
 fn stop_for_forbidden_setting() -> never { panic("the search chose a channel that isn't allowed") }

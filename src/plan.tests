@@ -6,7 +6,7 @@ import ./show { Mic, Scene }
 import ./show_file
 import ./small_shows {
   model_channels, model_clashes, model_has_clean_plan, model_is_cramped, small_show,
-  model_fewest_retunes, model_retunes, with_today,
+  model_fewest_retunes, model_harm, model_has_needless_retune, model_retunes, with_today,
 }
 import ./theater_shows { theater_show }
 
@@ -174,4 +174,43 @@ test "one that's set anyway gets a channel of its own" {
     """)
 
   expect make(solos, 100_000, 0).settings == [606_000_000, 607_000_000, 608_000_000]
+}
+
+test "today's settings never make a plan worse, and no retune is needless" (seed: Int, work: u16) {
+  without = each(small_show(seed), theater_show(seed))
+  drawn = with_today(without, seed)
+  if not drawn.has_today() { return }
+
+  (plan, fresh) = (make(drawn, work, 3), make(without, work, 0))
+  harm_done = model_harm(drawn, plan.settings)
+  expect harm_done <= model_harm(drawn, fresh.settings)
+  if fresh.verdict is not :not_found { expect plan.verdict == fresh.verdict }
+  expect not model_has_needless_retune(drawn, plan.settings)
+
+  today = drawn.mics.filter_map(mic => mic.today)
+  if today.size == drawn.mics.size
+      and drawn.mic_ids().all(mic => model_channels(drawn, mic).has(today[mic])) {
+    expect harm_done <= model_harm(drawn, today)
+  }
+
+  // A spare has no clash, so one that's in a clash would be better off there.
+  for mics in model_clashes(drawn, plan.settings) {
+    expect mics.all(mic => plan.spares[mic].is_empty())
+  }
+}
+
+test "one bad direct clash is less harm than two slight ones" {
+  trio = show_file.parse("""
+    permit: 600 to 700
+    mic A: 606
+    mic B: 606.6
+    mic X: 606, 606.3
+    scene One: A, X
+    scene Two: B, X
+    now A: 606
+    now B: 606.6
+    now X: 606
+    """)
+
+  expect make(trio, each(0, 100_000), 0).settings[2] == 606_000_000
 }

@@ -44,6 +44,13 @@ pub fn Show.home(self, mic: MicId) -> Hz? {
   if @allows(mic, today) { today } else { none }
 }
 
+// Returns today's settings, if every microphone has one and is allowed to stay there.
+pub fn Show.unchanged_plan(self) -> List<Hz>? {
+  var settings = List<Hz>()
+  for mic in @mic_ids() { settings.push(try @home(mic)) }
+  settings
+}
+
 // Says whether `settings` leave a microphone where it is today.
 pub fn Show.stays(self, mic: MicId, settings: [Hz]) -> Bool { @mics[mic].today == settings[mic] }
 

@@ -84,6 +84,42 @@ pub fn model_clashes(show: Show, f: [Hz]) -> List<List<Int>> {
   found
 }
 
+// Returns how many direct clashes the page would list, and how many in all.
+pub fn model_harm(show: Show, f: [Hz]) -> (Int, Int) {
+  var listed = Set<(Mix, List<Int>)>()
+  for scene in show.scenes {
+    for v in scene.live {
+      for a in scene.live.filter(mic => mic != v) {
+        if a < v and hits(show, :direct, f[a], f[v]) { listed.add((:direct, [v, a])) }
+        if hits(show, :double, 2 * f[a], f[v]) { listed.add((:double, [v, a])) }
+        if hits(show, :triple, 3 * f[a], f[v]) { listed.add((:triple, [v, a])) }
+
+        for b in scene.live.filter(mic => mic != v and mic != a) {
+          if a < b and hits(show, :difference, f[a] - f[b], f[v]) {
+            listed.add((:difference, [v, a, b]))
+          }
+
+          if hits(show, :twice_minus_one, 2 * f[a] - f[b], f[v]) {
+            listed.add((:twice_minus_one, [v, a, b]))
+          }
+
+          if hits(show, :fifth_order, 3 * f[a] - 2 * f[b], f[v]) {
+            listed.add((:fifth_order, [v, a, b]))
+          }
+
+          for c in scene.live.filter(mic => a < b and mic != v and mic != a and mic != b) {
+            if hits(show, :two_minus_one, f[a] + f[b] - f[c], f[v]) {
+              listed.add((:two_minus_one, [v, a, b, c]))
+            }
+          }
+        }
+      }
+    }
+  }
+
+  (listed.count(clash => clash.0 is :direct), listed.size)
+}
+
 fn hits(show: Show, kind: Mix, signal: Int, victim: Int) -> Bool {
   (signal.abs() - victim).abs() < show.distances.get(kind)
 }
@@ -138,6 +174,18 @@ pub fn model_retunes(show: Show, settings: [Hz]) -> Int {
   }
 
   count
+}
+
+// Says whether one microphone could be put back, and do no more harm.
+pub fn model_has_needless_retune(show: Show, settings: [Hz]) -> Bool {
+  show.mic_ids().any(mic => {
+    today = show.mics[mic].today else return false
+    var put_back = copy settings
+    put_back[mic] = today
+    today != settings[mic]
+      and model_channels(show, mic).has(today)
+      and model_harm(show, put_back) <= model_harm(show, settings)
+  })
 }
 
 // Returns none if no plan is clean.

@@ -1,0 +1,77 @@
+// Weighs plans by their clashes, counted exactly as the page lists them.
+
+import ./clashes { Combination }
+import ./frequency { Hz }
+import ./retunes
+import ./sharing
+import ./show { MicId, Show }
+import ./solver { Solver }
+
+// The direct clashes matter first.
+data Harm { direct: Int, total: Int }
+
+Harm is Ordered
+
+// A clash counts once, however many scenes it's in.
+fn Harm.new(found: [Combination]) -> Harm {
+  different = Set.of(found)
+  Harm { direct: different.count(clash => clash.mix is :direct), total: different.size }
+}
+
+fn of_plan(show: Show, settings: [Hz]) -> Harm {
+  require show.knows_every_live_mic(), settings.size == show.mics.size
+
+  Harm(show.scenes.flat_map(scene => clashes.among(scene.live, settings, show.distances)))
+}
+
+// Counts just the clashes that `mic` would be in on `channel`.
+fn of_channel(show: Show, settings: [Hz], mic: MicId, channel: Hz) -> Harm {
+  require show.knows_every_live_mic(), settings.size == show.mics.size
+
+  var moved = copy settings
+  moved[mic] = channel
+  Harm(show.scenes.flat_map(scene => clashes.involving(mic, scene.live, moved, show.distances)))
+}
+
+// Returns the least harmful plan, and of those the one with the fewest retunes.
+pub fn least(show: Show, plans: [List<Hz>]) -> List<Hz> {
+  require not plans.is_empty()
+  claim plans.has(result)
+
+  plans.min_by(plan => (of_plan(show, plan), retunes.count(show, plan))) else panic("there's one")
+}
+
+// Moves one microphone at a time, until none has a needless retune, or a clash that a free channel
+// would spare it.
+pub fn settle(show: Show, edit solver: Solver, edit settings: List<Hz>) {
+  proved require solver.show == show, show.allows_all(settings)
+  claim solver.show == show and show.allows_all(settings)
+
+  // This ends, since each move takes away harm, or else a retune, and separating adds neither.
+  var has_moved = true
+  while has_moved {
+    has_moved = false
+    sharing.separate(show, edit solver, edit settings, retunes.moved_mics(show, settings))
+    for mic in show.mic_ids() {
+      settings[mic] = better_channel(show, edit solver, settings, mic) else continue
+      has_moved = true
+    }
+  }
+}
+
+fn better_channel(show: Show, edit solver: Solver, settings: [Hz], mic: MicId) -> Hz? {
+  proved require solver.show == show, show.allows_all(settings), mic < settings.size
+  claim solver.show == show
+  claim if result is some(channel) { show.allows(mic, channel) }
+
+  way_back = if show.stays(mic, settings) { none } else { show.home(mic) }
+  free = solver.free_channels(mic, show.mic_ids(), settings)
+  if way_back is some(home) and free.has(home) { return home }
+  if free.has(settings[mic]) { return none }
+  if not free.is_empty() { return free.ends().low }
+
+  home = try way_back
+  is_needless =
+    of_channel(show, settings, mic, home) <= of_channel(show, settings, mic, settings[mic])
+  if is_needless { home } else { none }
+}

@@ -1,0 +1,30 @@
+import ./small_shows {
+  model_channels, model_harm, model_has_needless_retune, model_retunes, random_settings, small_show,
+  with_today,
+}
+import ./theater_shows { theater_show }
+
+test "harm is what the model counts" (seed: Int) {
+  drawn = each(small_show(seed), theater_show(seed))
+  settings = random_settings(drawn, seed)
+  found = of_plan(drawn, settings)
+  expect (found.direct, found.total) == model_harm(drawn, settings)
+}
+
+test "the least harmful plan wins, and then the one with the fewest retunes" (seed: Int) {
+  small = with_today(small_show(seed), seed)
+  plans = List.filled_by(6, at => random_settings(small, seed ^ at))
+  best = least(small, plans)
+  expect (model_harm(small, best), model_retunes(small, best))
+    == plans.map(plan => (model_harm(small, plan), model_retunes(small, plan))).min()
+}
+
+test "settling any plan adds no harm, and leaves no needless retune" (seed: Int, start: Int) {
+  drawn = with_today(each(small_show(seed), theater_show(seed)), seed)
+  var solver = Solver(drawn), settings = random_settings(drawn, start)
+  before = model_harm(drawn, settings)
+  settle(drawn, edit solver, edit settings)
+  expect model_harm(drawn, settings) <= before
+  expect not model_has_needless_retune(drawn, settings)
+  for mic, setting in settings { expect model_channels(drawn, mic).has(setting) }
+}
