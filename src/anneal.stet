@@ -35,8 +35,35 @@ const most_work_per_plan = 10_000.0
 // However low the effort, avoiding a direct clash is worth this much, about a tenth of a second.
 const least_spacing_work = 10_000_000
 
-// `cost` is the sum of the clashes' penalties, so it's 0 if the plan is clean.
-type Candidate { settings: List<Hz>, cost: Int }
+// `cost` is the sum of the clashes' penalties, so it's 0 if the plan is clean. `away` counts the
+// microphones that have a home and aren't on it.
+type Candidate { settings: List<Hz>, cost: Int, away: Int = 0 }
+
+fn Candidate.is_better_than(self, other: Candidate) -> Bool {
+  (@cost, @away) < (other.cost, other.away)
+}
+
+// What a round is after, besides a low cost. No clean plan has fewer than `least_away` microphones
+// away from their homes.
+type Aim { homes: Map<MicId, Hz> = Map(), least_away: Int = 0, rings: Int = direct_rings }
+
+spec fn Aim.is_allowed(self, show: Show) -> Bool {
+  every mic, home in @homes { mic < show.mics.size and show.allows(mic, home) }
+}
+
+fn Aim.is_met_by(self, candidate: Candidate) -> Bool {
+  candidate.cost <= 0 and candidate.away <= @least_away
+}
+
+// Returns the microphone's home in place of `choice`, if that costs no more.
+fn Aim.or_home(self, mic: MicId, choice: Hz, prices: [Price]) -> Hz {
+  home = @homes.get(mic) else return choice
+  if cost_at(prices, home) <= cost_at(prices, choice) { home } else { choice }
+}
+
+fn Aim.away(self, mic: MicId, setting: Hz) -> Int {
+  if @homes.get(mic) is some(home) and home != setting { 1 } else { 0 }
+}
 
 // Returns the cheapest plan that it meets by about the time that the solver's work reaches
 // `work_limit`. It takes one more round if that may get rid of the direct clashes.
@@ -44,10 +71,7 @@ pub fn search(show: Show, edit solver: Solver, work_limit: Int) -> List<Hz> {
   proved require solver.show == show
   claim solver.show == old solver.show and solver.show.allows_all(result)
 
-  var useful_work = most_work_per_plan
-  for each in solver.usable { useful_work *= F64(each.count()) }
-  work_per_round = useful_work.to_int_clamped(0, max(work_limit - solver.work, 0)) / rounds
-
+  work_per_round = useful_work(solver, work_limit) / rounds
   var rng = random.new(1), best = cool(edit solver, work_per_round, edit rng)
   for _ in 1..rounds {
     if best.cost == 0 { break }
@@ -65,6 +89,51 @@ pub fn search(show: Show, edit solver: Solver, work_limit: Int) -> List<Hz> {
   best.settings
 }
 
+// The same, but a microphone goes back to today's setting whenever that costs no more. One round
+// starts from today's settings, and one from `fresh`, in case that's far less harmful. No clean
+// plan retunes fewer than `least_away` of those that could stay.
+pub fn search_near_today(
+  show: Show,
+  edit solver: Solver,
+  work_limit: Int,
+  fresh: [Hz],
+  least_away: Int,
+) -> List<Hz> {
+  proved require solver.show == show, show.allows_all(fresh)
+  claim solver.show == old solver.show and solver.show.allows_all(result)
+
+  // Here a direct clash is one direct clash, however close it is.
+  var aim = Aim { least_away, rings: 1 }
+  for mic in show.mic_ids() {
+    if show.home(mic) is some(home) { aim.homes[mic] = home }
+  }
+
+  // A show with few possible plans gains more from new starts than from long rounds.
+  work = useful_work(solver, work_limit)
+  count = if work < work_limit - solver.work { 16 * rounds } else { rounds }
+
+  var rng = random.new(1), best = cool(edit solver, work / count, edit rng, aim: aim)
+  for round in 1..count {
+    if aim.is_met_by(best) or solver.work > work_limit { break }
+    from: List<Hz> = match round {
+      1 => List.filled_by(fresh.size, mic => aim.homes.get(mic) else fresh[mic])
+      2 => copy fresh
+      else => first_guess(edit solver, edit rng, Aim { rings: 1 }).settings
+    }
+
+    found = cool(edit solver, work / count, edit rng, from, aim)
+    if found.is_better_than(best) { best = found }
+  }
+
+  best.settings
+}
+
+fn useful_work(solver: Solver, work_limit: Int) -> Int {
+  var useful = most_work_per_plan
+  for each in solver.usable { useful *= F64(each.count()) }
+  useful.to_int_clamped(0, max(work_limit - solver.work, 0))
+}
+
 // Looks for settings that have no direct clash, whatever their ghosts.
 fn spaced_out(show: Show, work_limit: Int) -> List<Hz>? {
   claim if result is some(settings) { show.allows_all(settings) }
@@ -75,21 +144,27 @@ fn spaced_out(show: Show, work_limit: Int) -> List<Hz>? {
   if backtrack.search(edit solver, work_limit) is :clean(settings) { settings } else { none }
 }
 
-fn priced(edit solver: Solver, settings: [Hz]) -> Candidate {
+fn priced(edit solver: Solver, settings: [Hz], aim: Aim) -> Candidate {
   proved require solver.show.allows_all(settings)
   claim solver.show == old solver.show and result.settings == settings
 
   everyone: List<MicId> = List.filled_by(settings.size, mic => mic)
-  var cost = 0
+  var cost = 0, away = 0
   for mic, setting in settings {
-    cost += cost_at(price_list(solver.exclusions(mic, everyone[..mic], settings)), setting)
+    cost += cost_at(
+      price_list(solver.exclusions(mic, everyone[..mic], settings), aim.rings),
+      setting,
+    )
+    away += aim.away(mic, setting)
   }
 
-  Candidate { settings, cost }
+  Candidate { settings, cost, away }
 }
 
-// Sets the microphones one at a time, starting with those that have the fewest channels.
-fn first_guess(edit solver: Solver, edit rng: random.Rng) -> Candidate {
+// Leaves at home as many microphones as have no clash there. Then it sets the others one at a time,
+// starting with those that have the fewest channels.
+fn first_guess(edit solver: Solver, edit rng: random.Rng, aim: Aim) -> Candidate {
+  proved require aim.is_allowed(solver.show)
   claim solver.show == old solver.show and solver.show.allows_all(result.settings)
 
   var order: List<MicId> = List.filled_by(solver.usable.size, mic => mic)
@@ -97,12 +172,24 @@ fn first_guess(edit solver: Solver, edit rng: random.Rng) -> Candidate {
   order.sort_by(mic => solver.usable[mic].count())
 
   var guess = Candidate { settings: List.filled(order.size, Hz(0)), cost: 0 }
+  var placed = List<MicId>()
+  for mic in order {
+    home = aim.homes.get(mic) else continue
+    if solver.exclusions(mic, placed, guess.settings).any(each => each.span.has(home)) { continue }
+    guess.settings[mic] = home
+    placed.push(mic)
+  }
+
   prove every mic in 0..order.size { order.has(mic) }
-  for at, mic in order {
-    prices = price_list(solver.exclusions(mic, order[..at], guess.settings))
-    choice = choose(solver.usable[mic], prices, last_temperature, edit rng)
+  for mic in order {
+    if placed.has(mic) { continue }
+    prices = price_list(solver.exclusions(mic, placed, guess.settings), aim.rings)
+    choice =
+      aim.or_home(mic, choose(solver.usable[mic], prices, last_temperature, edit rng), prices)
     guess.settings[mic] = choice
     guess.cost += cost_at(prices, choice)
+    guess.away += aim.away(mic, choice)
+    placed.push(mic)
   }
 
   guess
@@ -110,34 +197,42 @@ fn first_guess(edit solver: Solver, edit rng: random.Rng) -> Candidate {
 
 // Runs one round, of about `work` steps, and returns the cheapest plan in it. It starts from a
 // guess unless it's given settings.
-fn cool(edit solver: Solver, work: Int, edit rng: random.Rng, from: List<Hz>? = none) -> Candidate {
+fn cool(
+  edit solver: Solver,
+  work: Int,
+  edit rng: random.Rng,
+  from: List<Hz>? = none,
+  aim: Aim = Aim {},
+) -> Candidate {
+  proved require aim.is_allowed(solver.show)
   proved require if from is some(settings) { solver.show.allows_all(settings) }
   claim solver.show == old solver.show and solver.show.allows_all(result.settings)
 
   start = solver.work
   var current = if from is some(settings) {
-    priced(edit solver, settings)
+    priced(edit solver, settings, aim)
   } else {
-    first_guess(edit solver, edit rng)
+    first_guess(edit solver, edit rng, aim)
   }
 
   var best = copy current
   everyone: List<MicId> = List.filled_by(current.settings.size, mic => mic)
 
-  while best.cost > 0 and solver.work - start < work {
+  while not aim.is_met_by(best) and solver.work - start < work {
     invariant solver.show.allows_all(current.settings) and solver.show.allows_all(best.settings)
 
     progress = F64(solver.work - start) / F64(work)
     temperature = first_temperature * (last_temperature / first_temperature).pow(progress)
 
     mic = rng.below(everyone.size)
-    prices = price_list(solver.exclusions(mic, everyone, current.settings))
-    choice = choose(solver.usable[mic], prices, temperature, edit rng)
+    prices = price_list(solver.exclusions(mic, everyone, current.settings), aim.rings)
+    choice = aim.or_home(mic, choose(solver.usable[mic], prices, temperature, edit rng), prices)
     solver.work += 20 + solver.usable[mic].runs.size
 
     current.cost += cost_at(prices, choice) - cost_at(prices, current.settings[mic])
+    current.away += aim.away(mic, choice) - aim.away(mic, current.settings[mic])
     current.settings[mic] = choice
-    if current.cost < best.cost { best = current }
+    if current.is_better_than(best) { best = current }
   }
 
   best
@@ -147,12 +242,12 @@ fn cool(edit solver: Solver, work: Int, edit rng: random.Rng, from: List<Hz>? = 
 type Price { span: Span, cost: Int }
 
 // Adds up overlapping exclusions. The result covers every frequency once, lowest first.
-fn price_list(exclusions: [Exclusion]) -> List<Price> {
+fn price_list(exclusions: [Exclusion], rings: Int) -> List<Price> {
   var changes = List<(Int, Int)>()
   for exclusion in exclusions {
     (span, points) = (exclusion.span, penalty(exclusion.mix))
     half_width = (span.high - span.low) / 2
-    for ring in 0..if exclusion.mix is :direct { direct_rings } else { 1 } {
+    for ring in 0..if exclusion.mix is :direct { rings } else { 1 } {
       inset = half_width - (half_width >> ring)
       changes.push((span.low + inset, points))
       changes.push((span.high - inset + 1, -points))

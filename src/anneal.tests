@@ -1,5 +1,5 @@
 import ./show_file
-import ./small_shows { model_channels, model_clashes, random_settings, small_show }
+import ./small_shows { model_channels, model_clashes, random_settings, small_show, with_today }
 
 fn khz_for(text: Str) -> List<Int> {
   parsed = show_file.parse(text)
@@ -50,4 +50,22 @@ test "finds the one clean plan that a first guess would miss" {
     scene Three: C, D
     """)[..3]
     == [601_000, 602_000, 610_000]
+}
+
+test "with homes to go to, the running count of retunes is right too" (seed: Int, work: u8) {
+  small = small_show(seed)
+  homes = random_settings(small, seed ^ 1)
+  aim = Aim { homes: Map.of(small.mic_ids(), mic => (mic, homes[mic])), rings: 1 }
+  var solver = Solver(small), rng = random.new(seed)
+  from: List<Hz>? = if each(false, true) { random_settings(small, seed) } else { none }
+  found = cool(edit solver, 20 * Int(work), edit rng, from, aim)
+  expect (found.cost == 0) == model_clashes(small, found.settings).is_empty()
+  expect found.away == small.mic_ids().count(mic => found.settings[mic] != homes[mic])
+}
+
+test "near today's settings, it still picks only allowed channels" (seed: Int, work: u16) {
+  small = with_today(small_show(seed), seed)
+  var solver = Solver(small)
+  found = search_near_today(small, edit solver, work, random_settings(small, seed ^ 1), 0)
+  for mic, setting in found { expect model_channels(small, mic).has(setting) }
 }

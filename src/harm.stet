@@ -71,7 +71,23 @@ fn better_channel(show: Show, edit solver: Solver, settings: [Hz], mic: MicId) -
   if not free.is_empty() { return free.ends().low }
 
   home = try way_back
-  is_needless =
-    of_channel(show, settings, mic, home) <= of_channel(show, settings, mic, settings[mic])
-  if is_needless { home } else { none }
+  if is_no_worse(show, settings, mic, home) { home } else { none }
+}
+
+// Says whether moving `mic` to `channel` would add no harm.
+fn is_no_worse(show: Show, settings: [Hz], mic: MicId, channel: Hz) -> Bool {
+  // The direct clashes often decide it, and they're far quicker to count.
+  there = count_direct(show, settings, mic, channel)
+  here = count_direct(show, settings, mic, settings[mic])
+  if there != here { return there < here }
+
+  of_channel(show, settings, mic, channel) <= of_channel(show, settings, mic, settings[mic])
+}
+
+fn count_direct(show: Show, settings: [Hz], mic: MicId, channel: Hz) -> Int {
+  show.mic_ids().count(other => {
+    other != mic
+      and (settings[other] - channel).abs() < show.distances.get(:direct)
+      and show.scenes.any(scene => scene.live.has(mic) and scene.live.has(other))
+  })
 }

@@ -152,7 +152,11 @@ fn from_today(show: Show, edit solver: Solver, work: Size) -> Proposal {
 
   // This is the very search that runs without today's settings, so they never cost a clean plan.
   fresh = from_scratch(show, edit solver, work)
-  var plans: List<List<Hz>> = [fresh.settings]
+
+  solver.work = 0
+  least_away = exact.at_least - retunes.count_unavoidable(show)
+  near = anneal.search_near_today(show, edit solver, work / 2, fresh.settings, least_away)
+  var plans: List<List<Hz>> = [near, fresh.settings]
   if show.unchanged_plan() is some(today) { plans.push(today) }
 
   var settings = harm.least(show, plans)

@@ -214,3 +214,43 @@ test "one bad direct clash is less harm than two slight ones" {
 
   expect make(trio, each(0, 100_000), 0).settings[2] == 606_000_000
 }
+
+// Each pair clashes today, and one retune mends it. In a plan from scratch, both would move.
+fn clashing_pairs(count: Size) -> Text {
+  pairs = List.filled_by(count, id => {
+    mics = "mic A{id}: 601, 605, 609\nmic B{id}: 605, 609, 601"
+    "{mics}\nscene S{id}: A{id}, B{id}\nnow A{id}: 609\nnow B{id}: 609"
+  })
+
+  "permit: 600 to 700\n{pairs.join("\n")}"
+}
+
+test "too many retunes to try them all are still kept few, and not called the fewest" {
+  pairs = show_file.parse(clashing_pairs(20))
+  plan = make(pairs, each(0, 200_000), 0)
+  expect plan.verdict is :clean and not plan.has_fewest_retunes
+  expect model_retunes(pairs, plan.settings) == 20
+}
+
+test "with no clean plan, several move at once to lessen the harm, and the rest stay" {
+  stuck = show_file.parse("""
+    {clashing_pairs(2)}
+    mic X: 620
+    mic Y: 620.1
+    mic P: 630
+    mic Q: 630, 631
+    mic R: 631, 632
+    scene Hopeless: X, Y
+    scene One: P, Q
+    scene Two: Q, R
+    now X: 620
+    now Y: 620.1
+    now P: 630
+    now Q: 630
+    now R: 631
+    """)
+
+  plan = make(stuck, 200_000, 0)
+  expect plan.verdict is :impossible
+  expect model_harm(stuck, plan.settings) == (1, 1) and model_retunes(stuck, plan.settings) == 4
+}
