@@ -174,6 +174,8 @@ fn first_guess(edit solver: Solver, edit rng: random.Rng, aim: Aim) -> Candidate
   var guess = Candidate { settings: List.filled(order.size, Hz(0)), cost: 0 }
   var placed = List<MicId>()
   for mic in order {
+    invariant solver.show.allows_each(placed, guess.settings)
+
     home = aim.homes.get(mic) else continue
     if solver.exclusions(mic, placed, guess.settings).any(each => each.span.has(home)) { continue }
     guess.settings[mic] = home
@@ -181,7 +183,10 @@ fn first_guess(edit solver: Solver, edit rng: random.Rng, aim: Aim) -> Candidate
   }
 
   prove every mic in 0..order.size { order.has(mic) }
-  for mic in order {
+  for at, mic in order {
+    invariant solver.show.allows_each(placed, guess.settings)
+    invariant every done in order[..at] { placed.has(done) }
+
     if placed.has(mic) { continue }
     prices = price_list(solver.exclusions(mic, placed, guess.settings), aim.rings)
     choice =

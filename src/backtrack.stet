@@ -6,7 +6,7 @@ import ./channels { Channels }
 import ./clashes { is_clean_plan }
 import ./equations { Exclusion }
 import ./frequency { Hz }
-import ./groups { agree_on, are_different, clean_plan_fits }
+import ./groups { agree_but_for, agree_on, are_different, clean_plan_fits, clean_plan_fits_all }
 import ./show { MicId, Show }
 import ./solver { Solver }
 
@@ -73,12 +73,45 @@ pub fn search_around(
   edit solver: Solver,
   work_limit: Int,
 ) -> Outcome {
+  proved require solver.show.allows_all_but(moving, settings), are_different(moving)
+  claim solver.show == old solver.show
+  claim if result is :clean(found) { solver.show.allows_all(found) }
+  claim if moving.is_empty() { result is :clean(found) and found == settings }
+  claim if result is :impossible {
+    every plan: List<Hz> {
+      not (is_clean_plan(solver.show, plan) and agree_but_for(moving, plan, settings))
+    }
+  }
+
   everyone: List<MicId> = List.filled_by(settings.size, mic => mic)
   placed = everyone.filter(mic => not moving.has(mic))
+  prove every mic in 0..settings.size {
+    everyone[mic] == mic and placed.has(mic) != moving.has(mic)
+  }
+
+  prove are_different(placed)
+
   var waiting = List<Waiting>()
-  for mic in moving {
+  for at, mic in moving {
+    invariant solver.show == old solver.show
+    invariant mics_of(waiting) == moving[..at] and are_allowed(solver.show, waiting)
+    invariant every plan: List<Hz> {
+      if is_clean_plan(solver.show, plan) and agree_on(placed, plan, settings) {
+        still_allow(waiting, plan)
+      }
+    }
+
     if solver.work > work_limit { return :gave_up }
     free = solver.free_channels(mic, placed, settings)
+    prove placed.filter(other => other != mic) == placed
+    prove every plan: List<Hz> {
+      if is_clean_plan(solver.show, plan) and agree_on(placed, plan, settings) {
+        free.has(plan[mic])
+      }
+    } by {
+      clean_plan_fits_all(solver.show, plan, mic, placed, settings)
+    }
+
     if free.is_empty() { return :impossible }
     waiting.push(Waiting { mic, free })
   }
@@ -91,6 +124,7 @@ fn Attempt.complete(edit self, take waiting: List<Waiting>, edit solver: Solver)
   proved require @is_sound(solver.show, waiting)
   claim solver.show == old solver.show
   claim if result is :clean(settings) { solver.show.allows_all(settings) }
+  claim if (old waiting).is_empty() { result is :clean(settings) and settings == old @settings }
   claim if result is :impossible {
     @placed == old @placed and agree_on(@placed, @settings, old @settings)
   }

@@ -44,6 +44,11 @@ pub spec fn Combination.is_among(self, live: [MicId]) -> Bool {
   live.has(@a) and live.has(@b) and live.has(@c) and live.has(@victim)
 }
 
+// Says whether two plans give each of its microphones the same setting.
+pub spec fn Combination.is_unmoved(self, f: [Hz], g: [Hz]) -> Bool {
+  every mic in [@a, @b, @c, @victim] { mic < f.size and mic < g.size and f[mic] == g[mic] }
+}
+
 pub spec fn all_have_settings(mics: [MicId], settings: [Hz]) -> Bool {
   every mic in mics { mic < settings.size }
 }
@@ -204,6 +209,15 @@ proof fn clear_without_clashes(
 proof fn not_clear_with_clash(x: Combination, f: [Hz], d: Distances) {
   require x.victim < f.size, x.a < f.size, x.b < f.size, x.c < f.size, x.is_clash(f, d)
   claim not is_victim_clear(x.victim, x.a, x.b, x.c, f, d)
+}
+
+// A clean plan retunes at least one microphone of a clash.
+pub proof fn a_clash_has_to_move(x: Combination, live: [MicId], f: [Hz], plan: [Hz], d: Distances) {
+  require all_have_settings(live, f), x.is_among(live), x.is_clash(f, d)
+  require keep_their_distances(live, plan, d)
+  claim not x.is_unmoved(plan, f)
+
+  if x.is_unmoved(plan, f) { not_clear_with_clash(x, plan, d) }
 }
 
 // The claims about lists of clashes call `is_clash`. This says what it accepts, signal by signal,

@@ -5,6 +5,7 @@ import ./backtrack { Outcome }
 import ./channels { Channels }
 import ./clashes { Combination, is_clean_plan }
 import ./frequency { Hz }
+import ./groups { agree_but_for, are_different }
 import ./retunes
 import ./show { MicId, Show }
 import ./solver { Solver }
@@ -26,27 +27,117 @@ pub fn search(show: Show, edit solver: Solver, work_limit: Int) -> Finding {
     }
   }
 
+  // Settings that are already clean are kept.
+  claim every today: List<Hz> {
+    if show.is_tuned_to(today) and is_clean_plan(show, today) {
+      result.outcome is :clean(settings) and settings == today
+    }
+  }
+
   homes = List.filled_by(show.mics.size, mic => show.home(mic))
   settings: List<Hz> = homes.map(home => home else 0)
   moving = show.mic_ids().filter(mic => homes[mic] is none)
   undecided = show.mic_ids().filter(mic => homes[mic] is not none)
-  unsolved = show.scenes.flat_map(scene => {
-    clashes.among(scene.live.filter(mic => homes[mic] is not none), settings, show.distances)
-  })
+  prove every mic in 0..homes.size {
+    show.mic_ids()[mic] == mic
+      and moving.has(mic) == (homes[mic] is none)
+      and undecided.has(mic) == (homes[mic] is not none)
+  }
 
+  unsolved = clashes_without(show, moving, settings)
   unavoidable = retunes.count_unavoidable(show)
-  for extra in 0..=undecided.size {
+  prove every plan: List<Hz> {
+    if show.allows_all(plan) {
+      retunes.needed_for(show, plan) == unavoidable + count_moved(undecided, plan, settings)
+    }
+  } by {
+    retunes_add_up(show, plan, settings, show.mic_ids())
+  }
+
+  for extra in 0..undecided.size + 1 {
+    invariant solver.show == show
+    invariant every plan: List<Hz> {
+      if is_clean_plan(show, plan) { count_moved(undecided, plan, settings) >= extra }
+    }
+
     limit = if moving.size + extra <= 1 { Int.max_value() } else { work_limit }
     start = Start { settings: copy settings, work_limit: limit }
-    outcome = start.move_more(extra, moving, undecided, unsolved, edit solver)
+    outcome = start.move_more(extra, moving, copy undecided, unsolved, edit solver)
     if outcome is not :impossible { return Finding { outcome, at_least: unavoidable + extra } }
   }
 
   Finding { outcome: :impossible, at_least: unavoidable }
 }
 
+spec fn count_moved(mics: [MicId], plan: [Hz], settings: [Hz]) -> Int {
+  mics.count(mic => plan.get(mic) != settings.get(mic))
+}
+
+// A plan retunes all those that can't stay, and some of the others.
+proof fn retunes_add_up(show: Show, plan: [Hz], settings: [Hz], mics: [MicId]) {
+  require show.allows_all(plan), settings.size == plan.size, every mic in mics { mic < plan.size }
+  require every mic in mics { show.home(mic) is not some(home) or settings[mic] == home }
+  claim mics.count(mic => show.mics[mic].today is some(today) and today != plan[mic])
+    == mics.count(mic => show.mics[mic].today is some(today) and not show.allows(mic, today))
+      + count_moved(mics.filter(mic => show.home(mic) is not none), plan, settings)
+
+  if not mics.is_empty() { retunes_add_up(show, plan, settings, mics[..mics.size - 1]) }
+}
+
+// Says whether each of these clashes has no microphone in `moving`, and one that any clean plan has
+// to move.
+spec fn are_unsolved(show: Show, found: [Combination], moving: [MicId], settings: [Hz]) -> Bool {
+  every clash in found {
+    (every mic in [clash.a, clash.b, clash.c, clash.victim] {
+      mic < settings.size and not moving.has(mic)
+    })
+      and every plan: List<Hz> {
+        not (is_clean_plan(show, plan) and clash.is_unmoved(plan, settings))
+      }
+  }
+}
+
+// Returns the clashes between the microphones that aren't in `moving`.
+fn clashes_without(show: Show, moving: [MicId], settings: [Hz]) -> List<Combination> {
+  require show.knows_every_live_mic(), settings.size == show.mics.size
+  claim are_unsolved(show, result, moving, settings)
+
+  var all = List<Combination>()
+  for scene in show.scenes {
+    invariant are_unsolved(show, all, moving, settings)
+
+    found = clashes.among(scene.live.filter(mic => not moving.has(mic)), settings, show.distances)
+    prove every clash in found {
+      every plan: List<Hz> {
+        if is_clean_plan(show, plan) { not clash.is_unmoved(plan, settings) }
+      }
+    } by {
+      clashes.a_clash_has_to_move(clash, scene.live, settings, plan, show.distances)
+    }
+
+    all.append(found)
+  }
+
+  all
+}
+
 // `settings` are today's. They mean nothing for a microphone that can't stay.
 type Start { settings: List<Hz>, work_limit: Int }
+
+// Says whether `plan` is clean, and sets only those in `moving` and `extra` of those in
+// `undecided`.
+spec fn Start.leads_to(
+  self,
+  show: Show,
+  plan: [Hz],
+  extra: Int,
+  moving: [MicId],
+  undecided: [MicId],
+) -> Bool {
+  is_clean_plan(show, plan)
+    and agree_but_for(moving + undecided, plan, @settings)
+    and count_moved(undecided, plan, @settings) == extra
+}
 
 // Tries the plans that set the microphones in `moving`, and retune `extra` of those in `undecided`.
 // `unsolved` has today's clashes that none of `moving` is in.
@@ -58,6 +149,21 @@ fn Start.move_more(
   unsolved: [Combination],
   edit solver: Solver,
 ) -> Outcome {
+  proved require solver.show.allows_all_but(moving, @settings), are_different(moving + undecided)
+  proved require every mic in undecided { mic < @settings.size }
+  proved require extra >= 0, are_unsolved(solver.show, unsolved, moving, @settings)
+  claim solver.show == old solver.show
+  claim if result is :clean(found) { solver.show.allows_all(found) }
+  claim if extra == 0 and moving.is_empty() and result is not :impossible {
+    result is :clean(found) and found == @settings
+  }
+
+  claim if result is :impossible {
+    every plan: List<Hz> {
+      not @leads_to(solver.show, plan, extra, moving, old undecided)
+    }
+  }
+
   if extra == 0 {
     if not unsolved.is_empty() { return :impossible }
     return backtrack.search_around(@settings, moving, edit solver, @work_limit)
@@ -66,6 +172,16 @@ fn Start.move_more(
   // A clash stays until one of its own microphones moves, so only those need trying.
   first = unsolved.first()
   while undecided.find_where(mic => first is not some(clash) or clash.involves(mic)) is some(at) {
+    invariant solver.show == old solver.show and are_different(moving + undecided)
+    invariant every mic in undecided { mic < @settings.size }
+
+    // No clean plan retunes one that has been tried.
+    invariant every plan: List<Hz> {
+      if @leads_to(solver.show, plan, extra, moving, old undecided) {
+        @leads_to(solver.show, plan, extra, moving, undecided)
+      }
+    }
+
     solver.work += work_per_choice + undecided.size + unsolved.size
     if solver.work > @work_limit { return :gave_up }
 

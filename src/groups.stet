@@ -62,6 +62,11 @@ pub spec fn agree_on(mics: [MicId], f: [Hz], g: [Hz]) -> Bool {
   f.size == g.size and every mic in mics { mic < f.size and f[mic] == g[mic] }
 }
 
+// Says whether two plans differ only for the microphones in `moving`.
+pub spec fn agree_but_for(moving: [MicId], f: [Hz], g: [Hz]) -> Bool {
+  f.size == g.size and every mic in 0..f.size { moving.has(mic) or f[mic] == g[mic] }
+}
+
 // A clean plan is never ruled out by some of its own settings.
 pub proof fn clean_plan_fits(
   show: Show,
@@ -86,6 +91,18 @@ pub proof fn clean_plan_fits(
     }
   } by {
     clean_scene_has_clear_groups(scene.live, mic, newest, q, r, plan, show.distances)
+  }
+}
+
+pub proof fn clean_plan_fits_all(show: Show, plan: [Hz], mic: MicId, others: [MicId], f: [Hz]) {
+  require is_clean_plan(show, plan), mic < plan.size, show.allows_each(others, f)
+  require agree_on(others, plan, f), are_different(others), not others.has(mic)
+  claim fits(show, mic, plan[mic], others, f)
+
+  prove every at in 0..others.size {
+    fits_newest(show, mic, plan[mic], others[at], others[..at], f)
+  } by {
+    clean_plan_fits(show, plan, mic, others[at], others[..at], f)
   }
 }
 

@@ -82,6 +82,11 @@ pub fn make(show: Show, work: Size, spare_count: Size) -> Plan {
     result.has_fewest_retunes
   }
 
+  // If today's settings are a clean plan, nothing is retuned.
+  claim every today: List<Hz> {
+    if show.is_tuned_to(today) and is_clean_plan(show, today) { result.settings == today }
+  }
+
   // A scene lists all the clashes between its live microphones, and blames no others.
   claim result.clashes.size == show.scenes.size
   claim every at, scene in show.scenes {
@@ -124,8 +129,21 @@ pub fn make(show: Show, work: Size, spare_count: Size) -> Plan {
 // `is_hopeless` says that no plan is clean, and no clean plan has fewer than `least_retunes`.
 type Proposal { settings: List<Hz>, is_hopeless: Bool, least_retunes: Int }
 
+spec fn Proposal.is_true_of(self, show: Show) -> Bool {
+  show.allows_all(@settings)
+    and @least_retunes >= retunes.unavoidable(show)
+    and every plan: List<Hz> {
+      if is_clean_plan(show, plan) {
+        not @is_hopeless and retunes.needed_for(show, plan) >= @least_retunes
+      }
+    }
+}
+
 // Takes no notice of today's settings, or of the work that the solver has already done.
 fn from_scratch(show: Show, edit solver: Solver, work: Size) -> Proposal {
+  proved require solver.show == show
+  claim solver.show == show and result.is_true_of(show)
+
   solver.work = 0
   outcome = backtrack.search(edit solver, work / 5)
   var settings = if outcome is :clean(found) {
@@ -135,13 +153,24 @@ fn from_scratch(show: Show, edit solver: Solver, work: Size) -> Proposal {
   }
 
   sharing.separate(show, edit solver, edit settings, show.mic_ids())
-  Proposal { settings, is_hopeless: outcome is :impossible, least_retunes: 0 }
+  Proposal {
+    settings,
+    is_hopeless: outcome is :impossible,
+    least_retunes: retunes.count_unavoidable(show),
+  }
 }
 
 // From the default effort up, a small show is searched to the end, however many scenes it has.
 const work_to_finish_small_shows = 1_000_000_000
 
 fn from_today(show: Show, edit solver: Solver, work: Size) -> Proposal {
+  require show.knows_every_live_mic()
+  proved require solver.show == show
+  claim solver.show == show and result.is_true_of(show)
+  claim every today: List<Hz> {
+    if show.is_tuned_to(today) and is_clean_plan(show, today) { result.settings == today }
+  }
+
   must_finish = work >= work_to_finish_small_shows and fewest.is_small(show)
   exact = fewest.search(show, edit solver, if must_finish { Int.max_value() } else { work / 3 })
   if exact.outcome is :clean(found) {

@@ -24,6 +24,9 @@ pub fn count(show: Show, settings: [Hz]) -> Int {
 
 pub fn count_unavoidable(show: Show) -> Int {
   claim result == unavoidable(show)
+  claim every plan: List<Hz> {
+    if show.allows_all(plan) { needed_for(show, plan) >= result }
+  }
 
   show.mic_ids().count(mic => show.mics[mic].today is not none and show.home(mic) is none)
 }

@@ -8,7 +8,9 @@ import ./solver { Solver }
 // Moves each of `movable` that's close to another onto a free channel of its own, if it has one.
 pub fn separate(show: Show, edit solver: Solver, edit settings: List<Hz>, movable: [MicId]) {
   proved require solver.show == show, show.allows_all(settings)
+  proved require every mic in movable { mic < settings.size }
   claim solver.show == show and show.allows_all(settings)
+  claim if movable.is_empty() { settings == old settings }
 
   spacing = show.distances.get(:direct)
 

@@ -46,9 +46,16 @@ pub fn Show.home(self, mic: MicId) -> Hz? {
 
 // Returns today's settings, if every microphone has one and is allowed to stay there.
 pub fn Show.unchanged_plan(self) -> List<Hz>? {
+  claim if result is some(settings) { @allows_all(settings) }
+
   var settings = List<Hz>()
   for mic in @mic_ids() { settings.push(try @home(mic)) }
   settings
+}
+
+// Says whether every microphone has a setting today, and those are `settings`.
+pub spec fn Show.is_tuned_to(self, settings: [Hz]) -> Bool {
+  settings.size == @mics.size and every mic, setting in settings { @mics[mic].today == setting }
 }
 
 // Says whether `settings` leave a microphone where it is today.
@@ -62,6 +69,13 @@ pub spec fn Show.allows_all(self, settings: [Hz]) -> Bool {
 pub spec fn Show.allows_each(self, mics: [MicId], settings: [Hz]) -> Bool {
   settings.size == @mics.size
     and every mic in mics { mic < @mics.size and @allows(mic, settings[mic]) }
+}
+
+// The same, for all the microphones that aren't in `moving`.
+pub spec fn Show.allows_all_but(self, moving: [MicId], settings: [Hz]) -> Bool {
+  settings.size == @mics.size
+    and (every mic in moving { mic < @mics.size })
+    and every mic, setting in settings { moving.has(mic) or @allows(mic, setting) }
 }
 
 // Says whether one scene has all of these microphones live. They needn't be different.
