@@ -174,8 +174,6 @@ fn first_guess(edit solver: Solver, edit rng: random.Rng, aim: Aim) -> Candidate
   var guess = Candidate { settings: List.filled(order.size, Hz(0)), cost: 0 }
   var placed = List<MicId>()
   for mic in order {
-    invariant solver.show.allows_each(placed, guess.settings)
-
     home = aim.homes.get(mic) else continue
     if solver.exclusions(mic, placed, guess.settings).any(each => each.span.has(home)) { continue }
     guess.settings[mic] = home

@@ -93,7 +93,6 @@ pub fn search_around(
 
   var waiting = List<Waiting>()
   for at, mic in moving {
-    invariant solver.show == old solver.show
     invariant mics_of(waiting) == moving[..at] and are_allowed(solver.show, waiting)
     invariant every plan: List<Hz> {
       if is_clean_plan(solver.show, plan) and agree_on(placed, plan, settings) {

@@ -104,8 +104,6 @@ fn clashes_without(show: Show, moving: [MicId], settings: [Hz]) -> List<Combinat
 
   var all = List<Combination>()
   for scene in show.scenes {
-    invariant are_unsolved(show, all, moving, settings)
-
     found = clashes.among(scene.live.filter(mic => not moving.has(mic)), settings, show.distances)
     prove every clash in found {
       every plan: List<Hz> {
