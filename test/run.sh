@@ -21,6 +21,14 @@ crowd 12 > tight.show
 expect_exit 0 "$PROGRAM" tight.show
 grep -q '^CLEAN' out
 
+# Given back, that page retunes nothing. If one microphone is far out of place, only that one moves.
+mv out tight.page
+expect_exit 0 "$PROGRAM" --effort 0 --from tight.page tight.show
+grep -q '^Retunes: 0, the fewest' out
+{ cat tight.show; echo 'now M7: 700'; } > moved.show
+expect_exit 0 "$PROGRAM" --effort 0 --from tight.page moved.show
+grep -q '^Retunes: 1, the fewest' out
+
 # Too many to fit. The same show always gets the same plan, and none is a direct clash.
 crowd 16 > crowded.show
 expect_exit 1 "$PROGRAM" --effort 1 crowded.show
@@ -29,6 +37,12 @@ expect_exit 1 "$PROGRAM" --effort 1 - < crowded.show
 cmp first out
 grep -q '^NOT CLEAN: no clean plan was found' out
 if grep 'needs 350 kHz' out; then exit 1; fi
+
+# So do the same settings for today.
+expect_exit 1 "$PROGRAM" --effort 1 --from tight.page crowded.show
+mv out first
+expect_exit 1 "$PROGRAM" --effort 1 --from tight.page crowded.show
+cmp first out
 
 # The most that fit with no direct clash
 crowd 23 > packed.show

@@ -19,6 +19,15 @@ try() {
   "$PROGRAM" --effort 2 big.show > out || code=$?
   echo "$2 microphones, $4 live in each of $3 scenes, $5 by $6: $(( $(date +%s) - start )) s"
   [ "$code" = "$1" ] || { echo "exit code $code, not $1"; exit 1; }
+
+  # The page is given back with two microphones out of place.
+  start=$(date +%s)
+  code=0
+  { cat big.show; echo 'now M1: 650'; echo 'now M2: 650'; } > moved.show
+  "$PROGRAM" --effort 2 --from out moved.show > again || code=$?
+  echo "  from its page: $(( $(date +%s) - start )) s, $(grep '^Retunes' again)"
+  [ "$code" = "$1" ] || { echo "exit code $code, not $1"; exit 1; }
+  [ "$1" = 1 ] || grep -q '^Retunes: [12], the fewest' again
 }
 
 try 0 32 1 32 '606 to 694' '25 kHz'
