@@ -3,7 +3,8 @@
 ## Open questions about the spec
 - With today's settings, "a run may take twice as long". Is that twice the time that `--effort` allows?
   It's taken that way. So a show whose first clean plan comes at once may now spend its effort on
-  looking for fewer retunes.
+  looking for fewer retunes. And at `--effort 0`, checking that no retune is needless can make a very
+  large, crowded show take about three times as long (6 s for 64 microphones with 48 live).
 
 ## Rules that must always hold
 1. Every frequency that I'm given, as a setting or a spare, is on that unit's tuning steps and inside
@@ -69,9 +70,11 @@
   So does the default effort, for up to six microphones of ten channels each.
 - Putting any one retuned microphone back would be forbidden or more harmful.
 - A clean plan that retunes only those whose old settings aren't allowed is called the fewest.
-- A page is refused if a part of it is missing or out of order, if anything but blank lines comes
-  before or after it, if a row is out of line with its heading, or if it has a name twice. Line
-  endings and spaces at the end of a line don't matter. Only its names and settings are used.
+- A microphone is never left in a clash if it has a free channel to go to.
+- A page is refused if it lacks its verdict, either table, its list of clashes if it's not clean, or
+  its Distances line. So it is if anything but blank lines comes before or after it, if a setting is
+  out of line with its heading, or if it has a name twice. Line endings and spaces at the end of a line
+  don't matter. Only its names and settings are used, so a row that was deleted by hand looks new.
 - A page that has none of the show's names is no mistake. Every microphone is then new, and each of
   the page's gets the note that it's no longer in the show.
 - `--from` takes a file, and not `-`.

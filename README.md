@@ -8,8 +8,9 @@ scene. It prints the settings, spare channels, and the equation behind any clash
     out/mics examples/musical.show
 
 `--effort N` searches for longer (10 by default, or about five seconds on a crowded show), and
-`--spares N` lists up to N spares for each microphone (3 by default). The exit code is 0 for a clean
-plan, 1 if clashes remain, 2 for a mistake in the show or the command, and 3 if output was lost.
+`--spares N` lists up to N spares for each microphone (3 by default). `--from FILE` starts from a page
+that it printed earlier. The exit code is 0 for a clean plan, 1 if clashes remain, 2 for a mistake in
+the show, that page or the command, and 3 if output was lost.
 
 ## Describing a show
 
@@ -63,6 +64,43 @@ than the direct distance from another microphone's setting gets a note:
 
     Note: Ann's spare 864.900 takes turns on a channel with Bo, Cas. Switch one off before the other goes on.
 
+## Retuning as few packs as possible
+
+On Monday, keep the page that you tune the packs from:
+
+    cp examples/musical.show musical.show
+    out/mics musical.show > monday.txt
+
+On Tuesday there's noise around 606.8 MHz, where Pieter is. Cut that out of the show's first permit:
+
+    permit Gap between TV stations: 606.1 to 606.6, 607 to 613.9
+
+Then give Monday's page back. Save the new one under another name, since `>` empties its file first.
+
+    out/mics --from monday.txt musical.show > tuesday.txt
+
+Just before its table of scenes, tuesday.txt says what to do:
+
+    Retunes: 1, the fewest for a clean plan.
+      Pieter: 606.750 to 609.000 (old setting not allowed)
+
+Retune Pieter's pack and receiver, and use tuesday.txt from now on, for its spares and for the next
+change. The bracket marks an old setting that's off its unit's steps or not permitted.
+
+If a pack isn't where the page says, perhaps because it went to a spare, add a line to the show. It
+overrides the page, so take it out once that pack has been retuned. It works without `--from` too.
+
+    now Thandi: 610.850
+
+A microphone with neither is listed as new, as in `Dee: new, on 608.000`, and isn't counted. One that's
+on the page but no longer in the show gets a note to keep it switched off. The page may be clean or
+not, but it has to be whole, from its verdict to its Distances line.
+
+A clean plan comes first, and then the fewest retunes, so a run may take twice as long. If the search
+couldn't rule out fewer, the paragraph begins `Retunes: 2. A higher --effort might find fewer.` With
+no clean plan it begins `Retunes: 2.`, and less harm comes before fewer retunes: fewer direct clashes,
+and then fewer clashes. No pack is retuned just to stop sharing a channel.
+
 ## When there's no clean plan
 
 The first line says whether none exists, or whether the search gave up. If two or three microphones of
@@ -90,6 +128,11 @@ Switching off any one of those microphones in those scenes removes that clash.
 - The list of clashes has every clash and nothing else. Each one has just the scenes in which all of
   its microphones are live, and there's at least one.
 - An equation's terms come from the clash's own microphones, and add up to the ghost's frequency.
+- The retunes are called the fewest only if the plan is clean, and no clean plan has fewer. They
+  always are if a clean plan retunes only those whose old settings aren't allowed, or none.
+- The microphones that are picked for the list of retunes are exactly those that are new or whose
+  settings differ from today's, once each and in the show's order. The count leaves out the new ones.
+- If today's settings are a clean plan, nothing is retuned, at any effort.
 
 Each run also checks its settings and spares, and it's proved that those two checks never fail. That
 isn't a promise that every run ends with a plan. Nothing rules out a crash elsewhere, or running out
@@ -99,13 +142,21 @@ of memory on a huge show.
 - Reading the show. Generated shows are typed with varied units, spacing, case and order of lines,
   and have to read back the same. With a stray colon, `#` or line break of the kinds that this page
   and NOTES.md give, they have to be refused or read whole. Other slips may pass.
-- Turning the verdict, rows, clashes and notes on spares into text and putting them in order, and the
-  scene table, other notes and exit code. For generated shows of up to ten microphones, the printed
-  page is read back and compared with the plan, and with clashes and notes that are worked out
-  separately.
+- Reading an earlier page, and matching its names. Generated pages, with awkward names, have to read
+  back as their settings, and a clean one that's given back with its show has to retune nothing.
+- Turning the verdict, rows, retunes, clashes and notes on spares into text and putting them in order,
+  and the scene table, other notes and exit code. For generated shows of up to ten microphones, the
+  printed page is read back and compared with the plan, and with clashes and notes that are worked
+  out separately.
 - Finding a clean plan and spares where they exist, which is compared with trying every choice on
   small shows. The search may give up, and then says so.
 - Doing without direct clashes where that's possible, and moving a microphone off a shared channel
   if it has a free one. Both are tried on small generated shows.
+- Finding the fewest retunes at any effort if only one microphone has to be set, and at the default
+  effort for up to six microphones of ten channels each. That's tried on generated shows, and on the
+  small ones it's compared with trying every plan.
+- That today's settings never cost a clean plan, that a plan is never more harmful than today's if
+  every microphone could stay, and that no retune is needless. Generated shows are checked against
+  clashes that are counted separately.
 
 Nothing promises that a plan with clashes is the best possible.

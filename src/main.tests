@@ -670,3 +670,19 @@ test "with no clean plan, only what lessens the harm is retuned" with scenarios 
     }
   })
 }
+
+test "the change that README.md shows retunes one pack" with scenarios {
+  with_tool(() => {
+    write_file("musical.show", example)
+    write_file("monday.txt", run_command("musical.show").stdout)
+    noisy = example.utf8_lossy().replace("606.1 to 613.9", "606.1 to 606.6, 607 to 613.9")
+    write_file("musical.show", noisy)
+    tuesday = run_command("--from monday.txt musical.show")
+    expect tuesday.exit_code == 0 and tuesday.stdout.contains("""
+      Retunes: 1, the fewest for a clean plan.
+        Pieter: 606.750 to 609.000 (old setting not allowed)
+
+      Scene
+      """)
+  })
+}
