@@ -1,10 +1,12 @@
 # Notes
 
 ## Open questions about the spec
-- With today's settings, "a run may take twice as long". Is that twice the time that `--effort` allows?
-  It's taken that way. So a show whose first clean plan comes at once may now spend its effort on
-  looking for fewer retunes. And at `--effort 0`, checking that no retune is needless can make a very
-  large, crowded show take about three times as long (6 s for 64 microphones with 48 live).
+- What if a kept microphone's setting is off its steps or no longer permitted? Keeping it would break
+  rule 1, and a plan that moved it would rely on a retune that can't be done. So its `keep` line is
+  refused.
+- Do "no clean plan exists" and "the fewest for a clean plan" count plans that move a kept microphone?
+  They're taken to, as rules 6 and 8 stand. Where either is only known of the plans that leave the
+  kept ones alone, the page says that instead, in two new sentences that README.md gives.
 
 ## Rules that must always hold
 1. Every frequency that I'm given, as a setting or a spare, is on that unit's tuning steps and inside
@@ -19,6 +21,8 @@
 8. I'm told that the retunes are the fewest only if no clean plan has fewer.
 9. The retunes that are listed are exactly the microphones whose settings differ from today's.
 10. A clean page, given back with its unchanged show, retunes nothing, unless a `now` line overrides it.
+11. Every pack that the page calls kept is on today's setting.
+12. Keeping a pack never hides a clash that it's in.
 
 ## Other rules
 - Every combination up to the third order is checked, and the fifth-order 3a-2b. The default
@@ -36,7 +40,7 @@
   example, 2a-b is as far from a as b is, so only the direct distance keeps them apart.
 - A gap of exactly the required distance is far enough.
 - The same show, today's settings and effort always get the same plan. Without today's settings, any
-  change to the show may move every setting. To hold a microphone still, give it that one channel.
+  change to the show may move every setting.
 - Permits add up. They may overlap, and how they're ordered or divided doesn't change the plan.
 - Where clashes remain, the search avoids direct ones first, and then tries for the fewest ghosts.
   It spends a moment on the direct ones even at `--effort 0`.
@@ -62,6 +66,8 @@
 ## Other rules, with today's settings
 - They come from `now` lines, and for the other microphones from the page that `--from` names. One
   with neither is new, and costs nothing. One whose old setting isn't allowed counts as a retune.
+- A run may take twice the time that its effort allows, even if it was instant without them. A very
+  large show may take some seconds more, even at `--effort 0`.
 - Clean comes first, then less harm, and then fewer retunes. Less harm is fewer direct clashes, however
   close, and then fewer clashes in the list, where one that's in several scenes counts once.
 - The plan is clean if the same effort finds a clean plan without them, and is never more harmful than
@@ -78,3 +84,14 @@
 - A page that has none of the show's names is no mistake. Every microphone is then new, and each of
   the page's gets the note that it's no longer in the show.
 - `--from` takes a file, and not `-`.
+
+## Other rules, with kept microphones
+- Keeping comes before everything else. The search goes as if each kept microphone had only today's
+  channel, and the rules above on what it finds are about that show. So a kept microphone may be left
+  in a clash although it has a spare.
+- Ruling out a clean plan, or one with fewer retunes, that moves a kept microphone takes a second
+  search, within the same time. At the default effort it's exact for up to six microphones of ten
+  channels each.
+- A name that's twice on one `keep` line is already kept. `keep: 1,2` lists two names, as in a scene,
+  but its comment may be anything, as on a `mic` line.
+- A kept microphone that's new or can't stay is reported after any other mistake in the show or the page.
