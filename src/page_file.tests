@@ -1,5 +1,5 @@
 import random
-import ./small_shows { with_today }
+import ./small_shows { with_keeps, with_today }
 import ./theater_shows { theater_show }
 
 fn page_for(show: Show) -> Text { report.write(show, plan.make(show, 2000, 3)) }
@@ -22,7 +22,11 @@ const hard_names: List<Text> = [
 ]
 
 test "a page reads back as its names and settings" (seed: Int) {
-  var drawn = each(theater_show(seed), with_today(theater_show(seed), seed))
+  var drawn = each(
+    theater_show(seed),
+    with_today(theater_show(seed), seed),
+    with_keeps(theater_show(seed), seed),
+  )
   var rng = random.new(seed), names = copy hard_names
   rng.shuffle(edit names)
   for id in drawn.mic_ids() {

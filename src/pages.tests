@@ -4,7 +4,7 @@
 import ./frequency { Hz }
 import ./mix { Mix }
 import ./show { MicId, Show }
-import ./small_shows { model_channels, model_clashes }
+import ./small_shows { model_channels, model_clashes, model_leaves_kept_alone }
 
 pub data Page {
   headline: Text,
@@ -12,6 +12,7 @@ pub data Page {
   spares: List<List<Hz>>,
   clashes: List<Clash>,
   says_fewest: Bool,
+  says_fewest_as_kept: Bool,
 }
 
 // `weights` has one for each microphone, and `scenes` has their names.
@@ -26,10 +27,11 @@ pub fn checked_page(show: Show, text: Str) -> Page {
   spares = rows.map(row => row[2..].filter(cell => cell != "-").map(cell => Hz(hertz(cell, 6))))
   check_channels(show, settings, spares)
 
-  var says_fewest = false
+  var says_fewest = false, says_fewest_as_kept = false
   if show.mics.any(mic => mic.today is not none) or not show.dropped.is_empty() {
     paragraph = sections.remove(2)
-    says_fewest = check_retunes(show, settings, paragraph, text.starts_with("CLEAN"))
+    (says_fewest, says_fewest_as_kept) =
+      check_retunes(show, settings, paragraph, text.starts_with("CLEAN"))
   }
 
   var clashes = List<Clash>()
@@ -57,11 +59,11 @@ pub fn checked_page(show: Show, text: Str) -> Page {
 
   headline = sections[0].join("\n")
   expect headline.starts_with(if expected.is_empty() { "CLEAN:" } else { "NOT CLEAN:" })
-  Page { headline, settings, spares, clashes, says_fewest }
+  Page { headline, settings, spares, clashes, says_fewest, says_fewest_as_kept }
 }
 
-// Returns whether the paragraph calls its retunes the fewest.
-fn check_retunes(show: Show, settings: [Hz], paragraph: [Str], is_clean: Bool) -> Bool {
+// Returns whether the paragraph calls its retunes the fewest of all, and the fewest as kept.
+fn check_retunes(show: Show, settings: [Hz], paragraph: [Str], is_clean: Bool) -> (Bool, Bool) {
   var count = 0, moves_an_allowed_one = false, expected = List<Text>()
   for id, mic in show.mics {
     if mic.today is some(today) {
@@ -76,16 +78,25 @@ fn check_retunes(show: Show, settings: [Hz], paragraph: [Str], is_clean: Bool) -
     }
   }
 
+  kept = show.mics.filter(mic => mic.keep_line is not none).map(mic => copy mic.name)
+  if not kept.is_empty() { expected.push("Kept: {kept.join(", ")}") }
+  expect model_leaves_kept_alone(show, settings)
+
   expect paragraph[1..].map(line => copy line) == expected
   if not is_clean {
     expect paragraph[0] == "Retunes: {count}."
-    return false
+    return (false, false)
   }
 
-  if paragraph[0] == "Retunes: {count}, the fewest for a clean plan." { return true }
+  if paragraph[0] == "Retunes: {count}, the fewest for a clean plan." { return (true, true) }
+  if paragraph[0] == "Retunes: {count}. It can't be fewer without moving a kept pack." {
+    expect moves_an_allowed_one and not kept.is_empty()
+    return (false, true)
+  }
+
   expect paragraph[0] == "Retunes: {count}. A higher --effort might find fewer."
   expect moves_an_allowed_one
-  false
+  (false, false)
 }
 
 fn megahertz(hertz: Int) -> Text {

@@ -6,6 +6,7 @@ import ./clashes { Combination, is_clean_plan, keep_their_distances }
 import ./fewest
 import ./frequency { Hz }
 import ./harm
+import ./keeping
 import ./retunes
 import ./room
 import ./sharing
@@ -15,8 +16,9 @@ import ./spares
 
 pub type Verdict =
   | clean
-  | impossible  // No plan is clean.
-  | not_found   // A longer search might find a clean plan.
+  | impossible          // No plan is clean.
+  | impossible_as_kept  // No plan that leaves the kept microphones alone is clean.
+  | not_found           // A longer search might find a clean plan.
 
 pub type Plan {
   pub readonly verdict: Verdict,
@@ -24,6 +26,7 @@ pub type Plan {
   pub readonly spares: List<List<Hz>>,            // for each microphone
   pub readonly clashes: List<List<Combination>>,  // for each scene
   pub readonly has_fewest_retunes: Bool,          // of any clean plan
+  pub readonly has_fewest_as_kept: Bool,          // of any that leaves the kept ones alone
 }
 
 // Says whether each scene has just the clashes between its live microphones.
@@ -43,6 +46,8 @@ pub fn make(show: Show, work: Size, spare_count: Size) -> Plan {
   require every scene in show.scenes {
     every mic in scene.live { mic < show.mics.size }
   }
+
+  require keeping.is_possible(show)
 
   // Every frequency is on its unit's tuning steps and inside a permitted range.
   claim result.settings.size == show.mics.size
@@ -100,30 +105,67 @@ pub fn make(show: Show, work: Size, spare_count: Size) -> Plan {
   claim stop_for_forbidden_setting never called
   claim spares.stop_for_unsafe_spare never called
 
-  var solver = Solver(show)
-  proposal = if show.has_today() {
-    from_today(show, edit solver, work)
-  } else {
-    from_scratch(show, edit solver, work)
-  }
-
+  pinned = keeping.pinned(show)
+  proposal = propose(pinned, work)
   settings = proposal.settings
   if not are_allowed(show, settings) { stop_for_forbidden_setting() }
 
+  // The spares, and what's said of all plans, go by every channel that a kept microphone has.
+  var solver = Solver(show)
+  keeps_none = keeping.kept_mics(show).is_empty()
   found = show.scenes.map(scene => clashes.among(scene.live, settings, show.distances))
   proof room.a_clean_plan_needs_room(show, settings)
   verdict: Verdict = if found.all(in_scene => in_scene.is_empty()) {
     :clean
-  } else if proposal.is_hopeless or not room.is_enough(show) {
+  } else if not proposal.is_hopeless and room.is_enough(pinned) {
+    :not_found
+  } else if keeps_none or rules_out_clean_plans(show, edit solver, work) {
     :impossible
   } else {
-    :not_found
+    :impossible_as_kept
   }
+
+  count = retunes.count(show, settings)
+  has_fewest_as_kept = verdict is :clean and count <= proposal.least_retunes
+  has_fewest_retunes =
+    has_fewest_as_kept and (keeps_none or rules_out_fewer(show, edit solver, work, count))
 
   offered =
     List.filled_by(settings.size, mic => spares.pick(show, edit solver, settings, mic, spare_count))
-  has_fewest_retunes = verdict is :clean and retunes.count(show, settings) <= proposal.least_retunes
-  Plan { verdict, settings, spares: offered, clashes: found, has_fewest_retunes }
+  Plan {
+    verdict,
+    settings,
+    spares: offered,
+    clashes: found,
+    has_fewest_retunes,
+    has_fewest_as_kept,
+  }
+}
+
+// Tries to show that moving the kept microphones wouldn't give a clean plan either. A sixth of the
+// work is what `from_today` leaves of twice the effort.
+fn rules_out_clean_plans(show: Show, edit solver: Solver, work: Size) -> Bool {
+  require show.knows_every_live_mic()
+  proved require solver.show == show
+  claim solver.show == show
+  claim every plan: List<Hz> { not (result and is_clean_plan(show, plan)) }
+
+  not room.is_enough(show)
+    or backtrack.search(edit solver, exact_limit(show, work, work / 6)) is :impossible
+}
+
+// The same, for a clean plan with fewer than `count` retunes.
+fn rules_out_fewer(show: Show, edit solver: Solver, work: Size, count: Int) -> Bool {
+  require show.knows_every_live_mic()
+  proved require solver.show == show
+  claim solver.show == show
+  claim result or count > retunes.unavoidable(show)
+  claim every plan: List<Hz> {
+    if result and is_clean_plan(show, plan) { count <= retunes.needed_for(show, plan) }
+  }
+
+  count <= retunes.count_unavoidable(show)
+    or count <= fewest.search(show, edit solver, exact_limit(show, work, work / 6)).at_least
 }
 
 // `is_hopeless` says that no plan is clean, and no clean plan has fewer than `least_retunes`.
@@ -137,6 +179,21 @@ spec fn Proposal.is_true_of(self, show: Show) -> Bool {
         not @is_hopeless and retunes.needed_for(show, plan) >= @least_retunes
       }
     }
+}
+
+fn propose(show: Show, work: Size) -> Proposal {
+  require show.knows_every_live_mic()
+  claim result.is_true_of(show)
+  claim every today: List<Hz> {
+    if show.is_tuned_to(today) and is_clean_plan(show, today) { result.settings == today }
+  }
+
+  var solver = Solver(show)
+  if show.has_today() {
+    from_today(show, edit solver, work)
+  } else {
+    from_scratch(show, edit solver, work)
+  }
 }
 
 // Takes no notice of today's settings, or of the work that the solver has already done.
@@ -163,6 +220,11 @@ fn from_scratch(show: Show, edit solver: Solver, work: Size) -> Proposal {
 // From the default effort up, a small show is searched to the end, however many scenes it has.
 const work_to_finish_small_shows = 1_000_000_000
 
+// Returns the limit for an exact search, which is its `share` of the work unless it has to finish.
+fn exact_limit(show: Show, work: Size, share: Int) -> Int {
+  if work >= work_to_finish_small_shows and fewest.is_small(show) { Int.max_value() } else { share }
+}
+
 fn from_today(show: Show, edit solver: Solver, work: Size) -> Proposal {
   require show.knows_every_live_mic()
   proved require solver.show == show
@@ -171,8 +233,7 @@ fn from_today(show: Show, edit solver: Solver, work: Size) -> Proposal {
     if show.is_tuned_to(today) and is_clean_plan(show, today) { result.settings == today }
   }
 
-  must_finish = work >= work_to_finish_small_shows and fewest.is_small(show)
-  exact = fewest.search(show, edit solver, if must_finish { Int.max_value() } else { work / 3 })
+  exact = fewest.search(show, edit solver, exact_limit(show, work, work / 3))
   if exact.outcome is :clean(found) {
     var settings = found
     sharing.separate(show, edit solver, edit settings, retunes.moved_mics(show, found))

@@ -7,6 +7,7 @@ import ./show_file
 import ./small_shows {
   model_channels, model_clashes, model_has_clean_plan, model_is_cramped, small_show,
   model_fewest_retunes, model_harm, model_has_needless_retune, model_retunes, with_today,
+  model_fewest_as_kept, model_free_channels, model_leaves_kept_alone, with_keeps,
 }
 import ./theater_shows { theater_show }
 
@@ -253,4 +254,52 @@ test "with no clean plan, several move at once to lessen the harm, and the rest 
   plan = make(stuck, 200_000, 0)
   expect plan.verdict is :impossible
   expect model_harm(stuck, plan.settings) == (1, 1) and model_retunes(stuck, plan.settings) == 4
+}
+
+test "whatever the effort, kept microphones stay, and what's said of other plans is true" (
+  seed: Int,
+  work: u8,
+) {
+  small = with_keeps(small_show(seed), seed)
+  plan = make(small, 10 * Int(work), 0)
+  count = model_retunes(small, plan.settings)
+  expect model_leaves_kept_alone(small, plan.settings)
+  if plan.has_fewest_retunes { expect model_fewest_retunes(small) == count }
+  if plan.has_fewest_as_kept { expect model_fewest_as_kept(small) == count }
+  if plan.verdict is :impossible { expect not model_has_clean_plan(small) }
+  if plan.verdict is :impossible_as_kept { expect model_fewest_as_kept(small) is none }
+  if model_is_cramped(small) { expect plan.verdict == :impossible }
+}
+
+test "the default effort finds out just what keeping costs a small show" (seed: Int) {
+  small = with_keeps(small_show(seed), seed)
+  plan = make(small, 1_000_000_000, 0)
+  if model_fewest_as_kept(small) is some(least) {
+    expect plan.has_fewest_as_kept and model_retunes(small, plan.settings) == least
+    expect plan.has_fewest_retunes == (model_fewest_retunes(small) == least)
+  } else {
+    expect plan.verdict
+      == if model_has_clean_plan(small) { :impossible_as_kept } else { :impossible }
+  }
+}
+
+test "the others are planned around the kept ones, which still get spares" (seed: Int, work: u16) {
+  drawn = with_keeps(each(small_show(seed), theater_show(seed)), seed)
+  if not drawn.has_today() { return }
+
+  plan = make(drawn, work, 3)
+  expect not model_has_needless_retune(drawn, plan.settings)
+  if drawn.unchanged_plan() is some(today) {
+    expect model_harm(drawn, plan.settings) <= model_harm(drawn, today)
+  }
+
+  for mics in model_clashes(drawn, plan.settings) {
+    expect mics.all(mic => drawn.mics[mic].is_kept() or plan.spares[mic].is_empty())
+  }
+
+  spacing = max(drawn.distances.get(:direct), 1)
+  for mic, setting in plan.settings {
+    free = model_free_channels(drawn, plan.settings, mic)
+    expect plan.spares[mic].is_empty() == free.all(channel => (channel - setting).abs() < spacing)
+  }
 }

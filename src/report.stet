@@ -3,6 +3,7 @@
 import unicode
 import ./clashes { Combination }
 import ./frequency { Hz, in_khz, in_mhz }
+import ./keeping
 import ./mix { Mix }
 import ./plan { Plan, Verdict }
 import ./retunes { Change }
@@ -26,9 +27,10 @@ pub fn write(show: Show, plan: Plan) -> Text {
 }
 
 pub table headline(verdict: Verdict) -> Str {
-  :clean      => "CLEAN: every checked combination keeps its distance in every scene."
-  :impossible => "NOT CLEAN: no clean plan exists with these channels, ranges and scenes."
-  :not_found  => "NOT CLEAN: no clean plan was found. A higher --effort might find one."
+  :clean              => "CLEAN: every checked combination keeps its distance in every scene."
+  :impossible         => "NOT CLEAN: no clean plan exists with these channels, ranges and scenes."
+  :impossible_as_kept => "NOT CLEAN: every plan that leaves the kept packs alone has a clash."
+  :not_found          => "NOT CLEAN: no clean plan was found. A higher --effort might find one."
 }
 
 pub const spare_warning = "A spare is clear only while every other microphone stays on its setting."
@@ -68,6 +70,8 @@ fn retune_list(show: Show, plan: Plan) -> Text {
 
   ending = if plan.has_fewest_retunes {
     ", the fewest for a clean plan."
+  } else if plan.has_fewest_as_kept {
+    ". It can't be fewer without moving a kept pack."
   } else if plan.verdict is :clean {
     ". A higher --effort might find fewer."
   } else {
@@ -78,6 +82,9 @@ fn retune_list(show: Show, plan: Plan) -> Text {
   for change in retunes.changes(show, plan.settings) {
     text.add("  {show.mics[change.mic].name}: {described(show, change)}\n")
   }
+
+  kept = keeping.kept_mics(show).map(mic => copy show.mics[mic].name)
+  if not kept.is_empty() { text.add("Kept: {kept.join(", ")}\n") }
 
   text
 }

@@ -1,6 +1,6 @@
 import ./pages { checked_page }
 import ./show_file
-import ./small_shows { small_show, with_today }
+import ./small_shows { small_show, with_keeps, with_today }
 import ./theater_shows { theater_show }
 
 fn report_for(text: Str) -> Text {
@@ -106,6 +106,20 @@ test "so is a page with retunes" (seed: Int, work: u16) {
   page = checked_page(drawn, write(drawn, made))
   expect page.settings == made.settings and page.spares == made.spares
   expect page.says_fewest == (made.has_fewest_retunes and drawn.has_today())
+}
+
+test "so is a page with kept microphones, which hides none of their clashes" (
+  seed: Int,
+  work: u16,
+) {
+  drawn = with_keeps(each(small_show(seed), theater_show(seed)), seed)
+  made = plan.make(drawn, work, 3)
+  page = checked_page(drawn, write(drawn, made))
+  expect page.settings == made.settings and page.spares == made.spares
+  expect page.headline.contains("no clean plan exists") == (made.verdict is :impossible)
+  expect page.headline.contains("kept") == (made.verdict is :impossible_as_kept)
+  expect page.says_fewest == (made.has_fewest_retunes and drawn.has_today())
+  expect page.says_fewest_as_kept == (made.has_fewest_as_kept and drawn.has_today())
 }
 
 test "lists those that are retuned or new, in the show's order and spelling" {

@@ -8,7 +8,10 @@ import ./mix { Distances }
 pub type MicId = Size
 
 // `today` is what it's set to now, which needn't be allowed. It's none if the microphone is new.
-pub data Mic { name: Text, tuning: Channels, today: Hz? = none }
+// `keep_line` is the number of the show's line that keeps it there, if one does.
+pub data Mic { name: Text, tuning: Channels, today: Hz? = none, keep_line: Int? = none }
+
+pub fn Mic.is_kept(self) -> Bool { @keep_line is not none }
 
 pub data Scene { name: Text, live: List<MicId> }
 

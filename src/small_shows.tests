@@ -153,6 +153,21 @@ pub fn with_today(take show: Show, seed: Int) -> Show {
   show
 }
 
+// The same, and keeps about half of those that are allowed to stay.
+pub fn with_keeps(take show: Show, seed: Int) -> Show {
+  var rng = random.stream(seed, 4), tuned = with_today(show, seed)
+  for mic in tuned.mic_ids() {
+    today = tuned.mics[mic].today else continue
+    if model_channels(tuned, mic).has(today) and rng.chance(0.5) { tuned.mics[mic].keep_line = 1 }
+  }
+
+  tuned
+}
+
+pub fn model_leaves_kept_alone(show: Show, settings: [Hz]) -> Bool {
+  show.mic_ids().all(id => show.mics[id].keep_line is none or show.mics[id].today == settings[id])
+}
+
 pub fn model_plans(show: Show) -> List<List<Hz>> {
   var plans: List<List<Hz>> = [[]]
   for mic in 0..show.mics.size {
@@ -192,6 +207,14 @@ pub fn model_has_needless_retune(show: Show, settings: [Hz]) -> Bool {
 pub fn model_fewest_retunes(show: Show) -> Int? {
   plans = model_plans(show).sorted_by(plan => model_retunes(show, plan))
   model_retunes(show, try plans.first_where(plan => model_clashes(show, plan).is_empty()))
+}
+
+// The same, of the plans that move no kept microphone.
+pub fn model_fewest_as_kept(show: Show) -> Int? {
+  model_plans(show)
+    .filter(plan => model_leaves_kept_alone(show, plan) and model_clashes(show, plan).is_empty())
+    .map(plan => model_retunes(show, plan))
+    .min()
 }
 
 // Says whether two or three microphones of one scene can't keep the direct distance apart.
