@@ -16,6 +16,9 @@ import ./show_file { Mistake }
 //     scene Opening: Thandi, Sipho
 //     distance 2a-b: 100 kHz
 //     now Thandi: 606.125
+//     keep: Thandi
+//
+// A microphone that's kept stays on today's setting, from its now line or from --from.
 //
 // Exits with 0 if the plan is clean, 1 if clashes remain, 2 if the show or the page can't be read,
 // and 3 if output was lost.
@@ -42,6 +45,10 @@ fn main() -> u8 {
     }
 
     page_file.apply(rows, edit show)
+  }
+
+  show_file.check_keeps(show) catch mistake {
+    return io.report(2, "mics: {options.show}: {explained(mistake)}")
   }
 
   found = plan.make(show, Int(options.effort) * work_per_effort, options.spares)

@@ -24,10 +24,34 @@ pub fn parse(text: Str) -> Show {
   }
 
   // These are read last, so that one can name a microphone that's further down.
-  entries.sort_by(entry => entry.keyword == "scene" or entry.keyword == "now")
+  entries.sort_by(entry => entry.keyword is "scene" | "now" | "keep")
   var draft = Draft {}
   for entry in entries { on_line(entry.line, () => draft.add(entry)) }
   (take draft).finish()
+}
+
+// Refuses the first `keep` line with a microphone that can't stay. That's only known once any
+// earlier page has given its settings.
+pub fn check_keeps(show: Show) {
+  faults = show.mic_ids().filter_map(id => {
+    (try show.mics[id].keep_line, id, try reason_to_move(show, id))
+  })
+
+  (line, id, reason) = faults.min() else return
+  fail Mistake { line, message: "'{show.mics[id].name}' can't be kept, since {reason}" }
+}
+
+fn reason_to_move(show: Show, id: MicId) -> Text? {
+  mic = show.mics[id]
+  today = mic.today else return "it's new, with no setting for today"
+  if show.allows(id, today) { return none }
+
+  setting = frequency.in_mhz(today)
+  if mic.tuning.has(today) {
+    "{setting} isn't permitted"
+  } else {
+    "{setting} isn't one of its channels"
+  }
 }
 
 fn on_line<T>(line: Int, read: fn() -> T fails BadLine) -> T {
@@ -82,7 +106,7 @@ fn parse_entry(line: Int, content: Str) -> Entry {
 
   items = if list.is_blank() { [] } else { list.split(',').map(item => copy unicode.trim(item)) }
   entry = Entry { line, keyword: keyword.lower_ascii(), name: unicode.trim(name else ""), items }
-  if entry.keyword != "scene" and has_comma_between_digits(list) {
+  if entry.keyword is not "scene" | "keep" and has_comma_between_digits(list) {
     fail bad("write decimals with a point, and put a space after the commas in a list")
   }
 
@@ -143,7 +167,9 @@ fn Draft.add(edit self, entry: Entry) {
     "scene" => @add_scene(entry)
     "distance" => @add_distance(entry)
     "now" => @add_now(entry)
-    else => fail bad("expected permit, mic, scene, distance or now, and not '{entry.keyword}'")
+    "keep" => @add_keep(entry)
+    else =>
+      fail bad("expected permit, mic, scene, distance, now or keep, and not '{entry.keyword}'")
   }
 }
 
@@ -186,6 +212,20 @@ fn Draft.add_now(edit self, entry: Entry) {
   if mic.today is not none { fail bad("'{entry.name}' already has a 'now' line") }
   [setting] = entry.items else fail bad("expected one frequency, such as '863.125'")
   mic.today = parse_frequency(setting)
+}
+
+fn Draft.add_keep(edit self, entry: Entry) {
+  if not entry.name.is_empty() {
+    fail bad("a 'keep' line can't have a label before its colon")
+  }
+
+  if entry.items.is_empty() { fail bad("expected the microphones to keep") }
+  for name in entry.items {
+    id = @mic_called(name)
+    edit mic = @show.mics[id]
+    if mic.is_kept() { fail bad("'{name}' is already kept") }
+    mic.keep_line = entry.line
+  }
 }
 
 fn Draft.add_scene(edit self, entry: Entry) {

@@ -1,5 +1,5 @@
 import random
-import ./small_shows { with_today }
+import ./small_shows { with_keeps, with_today }
 import ./theater_shows { pick, theater_show, typed }
 
 const valid = "permit: 863 to 865\nmic Ann: 863.1\nscene One: Ann\n"
@@ -48,6 +48,13 @@ test "a show reads back the same, however it's typed" (seed: Int, spelling: Int)
 test "so do today's settings" (seed: Int, spelling: Int) {
   meant = with_today(theater_show(seed), seed)
   expect parse(typed(meant, spelling)) == meant
+}
+
+test "so do the microphones that are kept" (seed: Int, spelling: Int) {
+  meant = with_keeps(theater_show(seed), seed)
+  read = parse(typed(meant, spelling))
+  check_keeps(read)
+  expect read.mics.map(mic => mic.is_kept()) == meant.mics.map(mic => mic.is_kept())
 }
 
 type Positive = Hz where it > 0
@@ -294,10 +301,24 @@ test "refuses a bad setting for today" {
   }
 }
 
+test "a keep line may list numbers as a scene does, and have any comment" {
+  read = parse("keep: 2,1 # wigs: Ann\n{valid}mic 1: 864\nmic 2: 865")
+  expect read.mics.map(mic => mic.keep_line) == [none, 1, 1]
+}
+
+test "refuses a bad keep line" {
+  expect complaint(each("keep:", "keep: # Ann")) == "expected the microphones to keep"
+  expect complaint(each("keep wigs: Ann", "keep Ann:", "keep : wigs: Ann"))
+    == "a 'keep' line can't have a label before its colon"
+  expect complaint(each("keep: wigs: Ann", "keep:: Ann", "keep Ann", "keep: Ann,")) != "accepted"
+  expect complaint("keep: Ann, Anne") == "no microphone is called 'Anne'"
+  expect complaint("keep: Ann, ann") == "'ann' is already kept"
+}
+
 test "refuses any other bad line" {
   expect complaint("permit 863 to 865{each("", " # free")}").starts_with("expected a colon")
   expect complaint(each("permit:", "permit: 863")).starts_with("expected a range")
-  expect complaint("mike Bo: 864").starts_with("expected permit, mic, scene, distance or now")
+  expect complaint("mike Bo: 864").starts_with("expected permit, mic, scene, distance, now or keep")
   expect complaint("mic \u{1b}[2J: 864") == "it has a control character"
   expect complaint("distance 4a: 1 kHz").starts_with("expected one of direct, 2a-b, a+b-c")
   expect complaint("distance direct: 350").starts_with("expected a distance with its unit")
@@ -311,7 +332,9 @@ test "a show needs a permit, a microphone and a scene" {
 }
 
 test "any line is either read or refused" (line: Text) {
-  _ = parse(valid + each("", "mic Bo: ", "permit: ", "distance 2a: ", "now Ann: ") + line) catch _ {
+  _ = parse(
+    valid + each("", "mic Bo: ", "permit: ", "distance 2a: ", "now Ann: ", "keep: ") + line
+  ) catch _ {
     return
   }
 }

@@ -77,12 +77,13 @@ pub fn typed(show: Show, seed: Int) -> Text {
     show.scenes.map(scene => typist.scene_line(scene, show.mics)),
     typist.distance_lines(show.distances),
     show.mics.filter_map(mic => typist.now_line(mic)),
+    typist.keep_lines(show.mics),
   ]
 
   var text = typist.one_of(["", "\u{feff}"])
   ending = typist.one_of(["\n", "\r\n"])
   while kinds.any(lines => not lines.is_empty()) {
-    edit lines = kinds[typist.rng.below(5)]
+    edit lines = kinds[typist.rng.below(6)]
     line = if lines.is_empty() { "" } else { lines.remove(0) }
     comment = typist.one_of(["", "", " ", "# mic Extra: 606, 607", " # to: 5,5"])
     is_scene = line.trim().lower_ascii().starts_with("scene")
@@ -150,6 +151,12 @@ fn Typist.now_line(edit self, mic: Mic) -> Text? {
   setting = @frequency(try mic.today)
   name = @any_case(mic.name)
   @line("now", name, [setting])
+}
+
+fn Typist.keep_lines(edit self, mics: [Mic]) -> List<Text> {
+  var names = mics.filter(mic => mic.keep_line is not none).map(mic => @any_case(mic.name))
+  @rng.shuffle(edit names)
+  names.chunks(@rng.between(1, 3)).map(listed => @line("keep", "", listed))
 }
 
 fn Typist.scene_line(edit self, scene: Scene, mics: [Mic]) -> Text {
