@@ -218,6 +218,8 @@ fn cool(
     first_guess(edit solver, edit rng, aim)
   }
 
+  if solver.unkept.is_empty() { return current }
+
   var best = copy current
   everyone: List<MicId> = List.filled_by(current.settings.size, mic => mic)
 
@@ -227,7 +229,7 @@ fn cool(
     progress = F64(solver.work - start) / F64(work)
     temperature = first_temperature * (last_temperature / first_temperature).pow(progress)
 
-    mic = rng.below(everyone.size)
+    mic = solver.unkept[rng.below(solver.unkept.size)]
     prices = price_list(solver.exclusions(mic, everyone, current.settings), aim.rings)
     choice = aim.or_home(mic, choose(solver.usable[mic], prices, temperature, edit rng), prices)
     solver.work += 20 + solver.usable[mic].runs.size

@@ -14,10 +14,10 @@ import ./solver { Solver }
 pub data Finding { outcome: Outcome, at_least: Int }
 
 // Gives up once the solver's work has passed `work_limit`, but not while it's trying plans that set
-// at most one microphone.
-pub fn search(show: Show, edit solver: Solver, work_limit: Int) -> Finding {
+// at most one microphone. It spends no work on trying to move those in `fixed`.
+pub fn search(show: Show, edit solver: Solver, work_limit: Int, fixed: [MicId] = []) -> Finding {
   require show.knows_every_live_mic()
-  proved require solver.show == show
+  proved require solver.show == show, show.pins(fixed)
   claim solver.show == show
   claim if result.outcome is :clean(settings) { show.allows_all(settings) }
   claim result.at_least >= retunes.unavoidable(show)
@@ -37,11 +37,11 @@ pub fn search(show: Show, edit solver: Solver, work_limit: Int) -> Finding {
   homes = List.filled_by(show.mics.size, mic => show.home(mic))
   settings: List<Hz> = homes.map(home => home else 0)
   moving = show.mic_ids().filter(mic => homes[mic] is none)
-  undecided = show.mic_ids().filter(mic => homes[mic] is not none)
+  undecided = show.mic_ids().filter(mic => homes[mic] is not none and not fixed.has(mic))
   prove every mic in 0..homes.size {
     show.mic_ids()[mic] == mic
       and moving.has(mic) == (homes[mic] is none)
-      and undecided.has(mic) == (homes[mic] is not none)
+      and undecided.has(mic) == (homes[mic] is not none and not fixed.has(mic))
   }
 
   unsolved = clashes_without(show, moving, settings)
@@ -51,7 +51,7 @@ pub fn search(show: Show, edit solver: Solver, work_limit: Int) -> Finding {
       retunes.needed_for(show, plan) == unavoidable + count_moved(undecided, plan, settings)
     }
   } by {
-    retunes_add_up(show, plan, settings, show.mic_ids())
+    retunes_add_up(show, plan, settings, fixed, show.mic_ids())
   }
 
   for extra in 0..undecided.size + 1 {
@@ -74,14 +74,21 @@ spec fn count_moved(mics: [MicId], plan: [Hz], settings: [Hz]) -> Int {
 }
 
 // A plan retunes all those that can't stay, and some of the others.
-proof fn retunes_add_up(show: Show, plan: [Hz], settings: [Hz], mics: [MicId]) {
+proof fn retunes_add_up(show: Show, plan: [Hz], settings: [Hz], fixed: [MicId], mics: [MicId]) {
+  require show.pins(fixed)
   require show.allows_all(plan), settings.size == plan.size, every mic in mics { mic < plan.size }
   require every mic in mics { show.home(mic) is not some(home) or settings[mic] == home }
   claim mics.count(mic => show.mics[mic].today is some(today) and today != plan[mic])
     == mics.count(mic => show.mics[mic].today is some(today) and not show.allows(mic, today))
-      + count_moved(mics.filter(mic => show.home(mic) is not none), plan, settings)
+      + count_moved(
+        mics.filter(mic => show.home(mic) is not none and not fixed.has(mic)),
+        plan,
+        settings,
+      )
 
-  if not mics.is_empty() { retunes_add_up(show, plan, settings, mics[..mics.size - 1]) }
+  if not mics.is_empty() {
+    retunes_add_up(show, plan, settings, fixed, mics[..mics.size - 1])
+  }
 }
 
 // Says whether each of these clashes has no microphone in `moving`, and one that any clean plan has

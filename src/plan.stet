@@ -10,7 +10,7 @@ import ./keeping
 import ./retunes
 import ./room
 import ./sharing
-import ./show { Show }
+import ./show { MicId, Show }
 import ./solver { Solver }
 import ./spares
 
@@ -105,21 +105,20 @@ pub fn make(show: Show, work: Size, spare_count: Size) -> Plan {
   claim stop_for_forbidden_setting never called
   claim spares.stop_for_unsafe_spare never called
 
-  pinned = keeping.pinned(show)
-  proposal = propose(pinned, work)
+  (kept, pinned) = (keeping.kept_mics(show), keeping.pinned(show))
+  proposal = propose(pinned, kept, work)
   settings = proposal.settings
   if not are_allowed(show, settings) { stop_for_forbidden_setting() }
 
   // The spares, and what's said of all plans, go by every channel that a kept microphone has.
   var solver = Solver(show)
-  keeps_none = keeping.kept_mics(show).is_empty()
   found = show.scenes.map(scene => clashes.among(scene.live, settings, show.distances))
   proof room.a_clean_plan_needs_room(show, settings)
   verdict: Verdict = if found.all(in_scene => in_scene.is_empty()) {
     :clean
   } else if not proposal.is_hopeless and room.is_enough(pinned) {
     :not_found
-  } else if keeps_none or rules_out_clean_plans(show, edit solver, work) {
+  } else if kept.is_empty() or rules_out_clean_plans(show, edit solver, work) {
     :impossible
   } else {
     :impossible_as_kept
@@ -128,7 +127,7 @@ pub fn make(show: Show, work: Size, spare_count: Size) -> Plan {
   count = retunes.count(show, settings)
   has_fewest_as_kept = verdict is :clean and count <= proposal.least_retunes
   has_fewest_retunes =
-    has_fewest_as_kept and (keeps_none or rules_out_fewer(show, edit solver, work, count))
+    has_fewest_as_kept and (kept.is_empty() or rules_out_fewer(show, edit solver, work, count))
 
   offered =
     List.filled_by(settings.size, mic => spares.pick(show, edit solver, settings, mic, spare_count))
@@ -181,8 +180,9 @@ spec fn Proposal.is_true_of(self, show: Show) -> Bool {
     }
 }
 
-fn propose(show: Show, work: Size) -> Proposal {
+fn propose(show: Show, kept: [MicId], work: Size) -> Proposal {
   require show.knows_every_live_mic()
+  proved require show.pins(kept)
   claim result.is_true_of(show)
   claim every today: List<Hz> {
     if show.is_tuned_to(today) and is_clean_plan(show, today) { result.settings == today }
@@ -190,7 +190,7 @@ fn propose(show: Show, work: Size) -> Proposal {
 
   var solver = Solver(show)
   if show.has_today() {
-    from_today(show, edit solver, work)
+    from_today(show, kept, edit solver, work)
   } else {
     from_scratch(show, edit solver, work)
   }
@@ -225,15 +225,15 @@ fn exact_limit(show: Show, work: Size, share: Int) -> Int {
   if work >= work_to_finish_small_shows and fewest.is_small(show) { Int.max_value() } else { share }
 }
 
-fn from_today(show: Show, edit solver: Solver, work: Size) -> Proposal {
+fn from_today(show: Show, kept: [MicId], edit solver: Solver, work: Size) -> Proposal {
   require show.knows_every_live_mic()
-  proved require solver.show == show
+  proved require solver.show == show, show.pins(kept)
   claim solver.show == show and result.is_true_of(show)
   claim every today: List<Hz> {
     if show.is_tuned_to(today) and is_clean_plan(show, today) { result.settings == today }
   }
 
-  exact = fewest.search(show, edit solver, exact_limit(show, work, work / 3))
+  exact = fewest.search(show, edit solver, exact_limit(show, work, work / 3), kept)
   if exact.outcome is :clean(found) {
     var settings = found
     sharing.separate(show, edit solver, edit settings, retunes.moved_mics(show, found))

@@ -303,3 +303,9 @@ test "the others are planned around the kept ones, which still get spares" (seed
     expect plan.spares[mic].is_empty() == free.all(channel => (channel - setting).abs() < spacing)
   }
 }
+
+test "no work goes on trying to move the kept ones" {
+  names = List.filled_by(20, id => "A{id}").join(", ")
+  pairs = show_file.parse("{clashing_pairs(20)}\nkeep: {names}")
+  expect make(pairs, 200_000, 0).has_fewest_as_kept
+}

@@ -9,9 +9,10 @@ import ./show { MicId, Show }
 pub type Solver {
   pub readonly show: ProofOnly<Show>,
   pub readonly usable: List<Channels>,  // for each microphone
-  bounds: List<Span>,                   // of each microphone's usable channels
-  scenes_of: List<List<Int>>,           // for each microphone
-  is_live: List<List<Bool>>,            // for each microphone, and then each scene
+  pub readonly unkept: List<MicId>,
+  bounds: List<Span>,          // of each microphone's usable channels
+  scenes_of: List<List<Int>>,  // for each microphone
+  is_live: List<List<Bool>>,   // for each microphone, and then each scene
   equations: Equations,
 
   // Roughly how many steps have been taken. The searches stop by this and not by the clock, so that
@@ -21,6 +22,7 @@ pub type Solver {
   // Everything that it keeps is true of the show.
   claim @usable.size == @show.mics.size and @bounds.size == @show.mics.size
   claim @scenes_of.size == @show.mics.size and @is_live.size == @show.mics.size
+  claim every mic in @unkept { mic < @show.mics.size }
   claim @equations.distances == @show.distances
   claim every mic in 0..@usable.size {
     every x: Hz { @usable[mic].has(x) == @show.allows(mic, x) }
@@ -52,6 +54,7 @@ pub fn Solver.new(show: Show) -> Solver {
     show: proof_only(show),
     bounds: usable.map(each => each.bounds()),
     usable,
+    unkept: show.mic_ids().filter(mic => not show.mics[mic].is_kept()),
     scenes_of: is_live.map(is_in => scenes.filter(scene => is_in[scene])),
     is_live,
     equations: Equations(band, show.distances),
