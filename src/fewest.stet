@@ -37,11 +37,15 @@ pub fn search(show: Show, edit solver: Solver, work_limit: Int, fixed: [MicId] =
   homes = List.filled_by(show.mics.size, mic => show.home(mic))
   settings: List<Hz> = homes.map(home => home else 0)
   moving = show.mic_ids().filter(mic => homes[mic] is none)
-  undecided = show.mic_ids().filter(mic => homes[mic] is not none and not fixed.has(mic))
+  undecided = show.mic_ids().filter(mic => show.home(mic) is not none and not fixed.has(mic))
   prove every mic in 0..homes.size {
     show.mic_ids()[mic] == mic
       and moving.has(mic) == (homes[mic] is none)
       and undecided.has(mic) == (homes[mic] is not none and not fixed.has(mic))
+  }
+
+  prove every today: List<Hz> {
+    if show.is_tuned_to(today) and show.allows_all(today) { moving.is_empty() }
   }
 
   unsolved = clashes_without(show, moving, settings)

@@ -92,6 +92,30 @@ pub fn make(show: Show, work: Size, spare_count: Size) -> Plan {
     if show.is_tuned_to(today) and is_clean_plan(show, today) { result.settings == today }
   }
 
+  // Every kept microphone stays on today's setting.
+  claim keeping.is_obeyed(show, result.settings)
+
+  // What's said of the plans that leave the kept microphones alone is true of them all.
+  claim every settings: List<Hz> {
+    if is_clean_plan(show, settings) and keeping.is_obeyed(show, settings) {
+      result.verdict is not :impossible_as_kept
+    }
+  }
+
+  claim if result.has_fewest_as_kept {
+    result.verdict is :clean and every settings: List<Hz> {
+      if is_clean_plan(show, settings) and keeping.is_obeyed(show, settings) {
+        retunes.needed_for(show, result.settings) <= retunes.needed_for(show, settings)
+      }
+    }
+  }
+
+  // Keeping is never blamed in a show that keeps nobody.
+  claim if keeping.kept_mics(show).is_empty() {
+    result.verdict is not :impossible_as_kept
+      and result.has_fewest_as_kept == result.has_fewest_retunes
+  }
+
   // A scene lists all the clashes between its live microphones, and blames no others.
   claim result.clashes.size == show.scenes.size
   claim every at, scene in show.scenes {
@@ -106,6 +130,8 @@ pub fn make(show: Show, work: Size, spare_count: Size) -> Plan {
   claim spares.stop_for_unsafe_spare never called
 
   (kept, pinned) = (keeping.kept_mics(show), keeping.pinned(show))
+  proof keeping.pinning_is_exact(pinned, show)
+  proof keeping.pinning_adds_no_room(pinned, show)
   proposal = propose(pinned, kept, work)
   settings = proposal.settings
   if not are_allowed(show, settings) { stop_for_forbidden_setting() }

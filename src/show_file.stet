@@ -3,6 +3,7 @@
 import unicode
 import ./channels { Channels, Run, Step }
 import ./frequency { Hz, Span }
+import ./keeping
 import ./mix { Distances, Mix }
 import ./show { Mic, MicId, Scene, Show }
 
@@ -33,6 +34,8 @@ pub fn parse(text: Str) -> Show {
 // Refuses the first `keep` line with a microphone that can't stay. That's only known once any
 // earlier page has given its settings.
 pub fn check_keeps(show: Show) {
+  claim succeeds == keeping.is_possible(show)
+
   faults = show.mic_ids().filter_map(id => {
     (try show.mics[id].keep_line, id, try reason_to_move(show, id))
   })
