@@ -64,10 +64,6 @@ pub proof fn pinning_adds_no_room(pinned: Show, show: Show) {
 
   prove every a: MicId, b: MicId, c: MicId {
     if a <= b <= c < show.mics.size and pinned.has_room_for(a, b, c) { show.has_room_for(a, b, c) }
-  } by {
-    prove every x: Hz, y: Hz, z: Hz {
-      if pinned.are_spaced(a, b, c, x, y, z) { show.are_spaced(a, b, c, x, y, z) }
-    }
   }
 }
 
