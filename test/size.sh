@@ -28,7 +28,20 @@ try() {
   echo "  from its page: $(( $(date +%s) - start )) s, $(grep '^Retunes' again)"
   [ "$code" = "$1" ] || { echo "exit code $code, not $1"; exit 1; }
   [ "$1" = 1 ] || grep -q '^Retunes: [12], the fewest' again
+
+  # Then the even ones are kept, and M1 starts on top of M0.
+  start=$(date +%s)
+  code=0
+  { cat big.show; echo "now M1: $(awk '$1 == "M0" { print $2; exit }' out)"; } > kept.show
+  seq 0 2 $(( $2 - 1 )) | sed 's/^/keep: M/' >> kept.show
+  "$PROGRAM" --effort 1 --from out kept.show > again || code=$?
+  echo "  with half kept: $(( $(date +%s) - start )) s, $(grep '^Retunes' again)"
+  [ "$code" = "$1" ] || { echo "exit code $code, not $1"; exit 1; }
+  grep -q '^Kept: M0, M2, ' again
+  [ "$(even_settings again)" = "$(even_settings out)" ]
 }
+
+even_settings() { awk '/^M[0-9]*[02468] / { print $1, $2 }' "$1"; }
 
 try 0 32 1 32 '606 to 694' '25 kHz'
 try 0 300 100 12 '606 to 694' '25 kHz'
