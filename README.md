@@ -101,6 +101,34 @@ couldn't rule out fewer, the paragraph begins `Retunes: 2. A higher --effort mig
 no clean plan it begins `Retunes: 2.`, and less harm comes before fewer retunes: fewer direct clashes,
 and then fewer clashes. No pack is retuned just to stop sharing a channel.
 
+## Leaving some packs where they are
+
+If you can't get at a pack, list it on a `keep` line. There may be several, anywhere in the show.
+
+    keep: Ann, Cas
+
+Each stays on today's setting, from its `now` line or from `--from`, even if that leaves a clash. The
+others are planned around it, and it gets its spares, clashes and notes as usual.
+
+    Retunes: 1, the fewest for a clean plan.
+      Bo: 607.000 to 610.700
+    Kept: Ann, Cas
+
+Only the show says who is kept, so a page's Kept line doesn't carry over with `--from`.
+
+A `keep` line is refused if it lists nobody, has a label before its colon, or names a microphone that's
+unknown, new or already kept. So it is if that microphone's setting is off its steps or not permitted.
+When you cut a noisy range out of a permit, leave in the setting of any pack that has to stay there.
+
+"The fewest for a clean plan" and "no clean plan exists" still speak of every plan, even one that moves
+a kept pack. Where moving one would help, or the search couldn't rule that out, you get these instead:
+
+    Retunes: 2. It can't be fewer without moving a kept pack.
+
+    NOT CLEAN: every plan that leaves the kept packs alone has a clash.
+
+To see what moving a pack would gain, take it off its `keep` line and run again.
+
 ## When there's no clean plan
 
 The first line says whether none exists, or whether the search gave up. If two or three microphones of
@@ -133,6 +161,11 @@ Switching off any one of those microphones in those scenes removes that clash.
 - The microphones that are picked for the list of retunes are exactly those that are new or whose
   settings differ from today's, once each and in the show's order. The count leaves out the new ones.
 - If today's settings are a clean plan, nothing is retuned, at any effort.
+- Every kept microphone is on today's setting, and just those are picked for the Kept line. All of the
+  above holds with them too, so none of their clashes is left out.
+- The verdict is that every plan that leaves the kept packs alone has a clash only if that's so. The
+  same goes for saying that the retunes can't be fewer without moving one. Neither is decided for a
+  show that keeps nobody.
 
 Each run also checks its settings and spares, and it's proved that those two checks never fail. That
 isn't a promise that every run ends with a plan. Nothing rules out a crash elsewhere, or running out
@@ -145,9 +178,9 @@ of memory on a huge show.
 - Reading an earlier page, and matching its names. Generated pages, with awkward names, have to read
   back as their settings, and a clean one that's given back with its show has to retune nothing.
 - Turning the verdict, rows, retunes, clashes and notes on spares into text and putting them in order,
-  and the scene table, other notes and exit code. For generated shows of up to ten microphones, the
-  printed page is read back and compared with the plan, and with clashes and notes that are worked
-  out separately.
+  and the Kept line, scene table, other notes and exit code. For generated shows of up to ten
+  microphones, the printed page is read back and compared with the plan, and with clashes and notes
+  that are worked out separately.
 - Finding a clean plan and spares where they exist, which is compared with trying every choice on
   small shows. The search may give up, and then says so.
 - Doing without direct clashes where that's possible, and moving a microphone off a shared channel
@@ -158,5 +191,7 @@ of memory on a huge show.
 - That today's settings never cost a clean plan, that a plan is never more harmful than today's if
   every microphone could stay, and that no retune is needless. Generated shows are checked against
   clashes that are counted separately.
+- Planning around kept microphones, and finding their spares. On small generated shows, trying every
+  plan also checks that the default effort tells whether moving a kept one would help.
 
 Nothing promises that a plan with clashes is the best possible.
