@@ -143,6 +143,8 @@ pub fn make(show: Show, work: Size, spare_count: Size) -> Plan {
   verdict: Verdict = if found.all(in_scene => in_scene.is_empty()) {
     :clean
   } else if not proposal.is_hopeless and room.is_enough(pinned) {
+    // Without this step, the claim about room needs a long search.
+    prove show.has_room_in_every_scene()
     :not_found
   } else if kept.is_empty() or rules_out_clean_plans(show, edit solver, work) {
     :impossible
@@ -173,6 +175,7 @@ fn rules_out_clean_plans(show: Show, edit solver: Solver, work: Size) -> Bool {
   require show.knows_every_live_mic()
   proved require solver.show == show
   claim solver.show == show
+  claim result or show.has_room_in_every_scene()
   claim every plan: List<Hz> { not (result and is_clean_plan(show, plan)) }
 
   not room.is_enough(show)
