@@ -142,7 +142,10 @@ Switching off any one of those microphones in those scenes removes that clash.
 
 ## How sure it is
 
-**Proved,** of any plan that's made for a show once it has been read:
+The proofs cover what happens after the show and any earlier page have been read, and before the plan
+is put into words. Reading and wording are only tested.
+
+**Proved,** of every plan that's made:
 - Every setting and spare is on its unit's tuning steps and inside a permitted range.
 - A plan is called clean exactly when every signal above keeps its distance in every scene.
 - The verdict is that no clean plan exists only if no choice of permitted channels is clean.
@@ -150,31 +153,33 @@ Switching off any one of those microphones in those scenes removes that clash.
   apart on their permitted channels.
 - A microphone that moves to one of its spares is in no clash, if the others stay where they are.
   A clean plan is then still clean.
-- A spare is picked for a note exactly when it's less than the direct distance from another
-  microphone's setting, and the note is given just those microphones.
+- A spare gets a note exactly when it's less than the direct distance from another microphone's
+  setting, and the note names just those microphones.
 - Each microphone's row is made from its own name, setting and spares.
 - The list of clashes has every clash and nothing else. Each one has just the scenes in which all of
   its microphones are live, and there's at least one.
 - An equation's terms come from the clash's own microphones, and add up to the ghost's frequency.
-- The retunes are called the fewest only if the plan is clean, and no clean plan has fewer. They
-  always are if a clean plan retunes only those whose old settings aren't allowed, or none.
-- The microphones that are picked for the list of retunes are exactly those that are new or whose
-  settings differ from today's, once each and in the show's order. The count leaves out the new ones.
-- If today's settings are a clean plan, nothing is retuned, at any effort.
-- Every kept microphone is on today's setting, and just those are picked for the Kept line. All of the
+- The retunes are called the fewest only if your plan is clean, and no clean plan has fewer.
+- They're always called the fewest if your plan is clean, and retunes no microphone whose old setting
+  is still allowed.
+- The list of retunes has exactly the microphones that are new or whose settings differ from today's,
+  once each and in the show's order. The count leaves out the new ones.
+- If no microphone is new, and today's settings are allowed and clean, nothing is retuned, at any
+  effort.
+- Every kept microphone stays on today's setting, and the Kept line has just the kept ones. All of the
   above holds with them too, so none of their clashes is left out.
-- The verdict is that every plan that leaves the kept packs alone has a clash only if that's so. The
-  same goes for saying that the retunes can't be fewer without moving one. Neither is decided for a
-  show that keeps nobody.
+- "Every plan that leaves the kept packs alone has a clash" and "It can't be fewer without moving a
+  kept pack" are only said when they're true, and never of a show that keeps nobody.
 
 Each run also checks its settings and spares, and it's proved that those two checks never fail. That
 isn't a promise that every run ends with a plan. Nothing rules out a crash elsewhere, or running out
 of memory on a huge show.
 
 **Only tested:**
-- Reading the show. Generated shows are typed with varied units, spacing, case and order of lines,
-  and have to read back the same. With a stray colon, `#` or line break of the kinds that this page
-  and NOTES.md give, they have to be refused or read whole. Other slips may pass.
+- Reading the show, including its `now` and `keep` lines. Generated shows are typed with varied units,
+  spacing, case and order of lines, and have to read back the same. With a stray colon, `#` or line
+  break of the kinds that this page and NOTES.md give, they have to be refused or read whole. Other
+  slips may pass.
 - Reading an earlier page, and matching its names. Generated pages, with awkward names, have to read
   back as their settings, and a clean one that's given back with its show has to retune nothing.
 - Turning the verdict, rows, retunes, clashes and notes on spares into text and putting them in order,
@@ -189,9 +194,10 @@ of memory on a huge show.
   effort for up to six microphones of ten channels each. That's tried on generated shows, and on the
   small ones it's compared with trying every plan.
 - That today's settings never cost a clean plan, that a plan is never more harmful than today's if
-  every microphone could stay, and that no retune is needless. Generated shows are checked against
-  clashes that are counted separately.
+  every microphone could stay, and that no single retune could be undone without more harm. Generated
+  shows are checked against clashes that are counted separately.
 - Planning around kept microphones, and finding their spares. On small generated shows, trying every
   plan also checks that the default effort tells whether moving a kept one would help.
 
-Nothing promises that a plan with clashes is the best possible.
+Nothing promises that a plan with clashes is the best possible. It may have more clashes than it
+needs, even direct ones, and many more retunes. REVIEWS.md has examples.
