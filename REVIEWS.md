@@ -78,3 +78,92 @@ README.md or NOTES.md allows each of these, but each could hurt.
    865 get it, though they need 2.1 MHz. So can a ghost among kept packs alone, at `--effort 0`.
 9. **Noise on a kept pack's own channel gives no plan at all,** once it's cut out of the permit, since
    the `keep` line is refused. This is the first open question in NOTES.md.
+
+## 2027-01-08, a second review of the same code
+
+Two more bugs were found. Each gives a NOT CLEAN page for a show that has a clean plan. The clashes
+are listed, and neither breaks any of the twelve numbered rules in NOTES.md.
+
+### Tried
+- 200 shows of 8 to 24 mismatched units in up to 15 scenes, and 300 that were built around a known
+  clean plan, which was always found.
+- About 2,500 shows with a clean plan, run again beside microphones that have nothing to do with them.
+  Only two lost it, and bug 1 is cut down from one of those.
+- A few hundred crowded shows with kept packs, against the same with one-channel units (bug 2).
+- 400 shows of 8 to 16 microphones with some out of place, against clashes that were counted
+  separately. No plan had a needless retune, left a free channel unused in a clash, or was more harmful
+  than today's or a fresh one. Dividing and reordering the permits changed no page.
+- 266 invisible, spacing and combining characters at the start, middle and end of a name. Every show
+  that was accepted read its own page back.
+- Odd options and paths, a closed output, and the program piped into itself.
+- 321 listed channels for each unit, 200 permits, overlapping ranges, and 64 microphones in 60 scenes
+  of 56. That last took 24 seconds with `--from`, and no other run among these took over 14.
+
+### Bug 1: packs that are never switched on cost the others their clean plan
+
+    permit: 863 to 865, 173.8 to 175
+    mic Ann: 863 to 865 step 25 kHz
+    mic Bo: 863 to 865 step 25 kHz
+    mic Cas: 863.3, 864.35, 864.6, 864.9
+    mic Dee: 863 to 865 step 25 kHz
+    mic Eve: 863 to 865 step 25 kHz
+    mic Fay: 863 to 865 step 25 kHz
+    mic Gus: 863 to 865 step 25 kHz
+    scene One: Cas, Fay, Gus
+    scene Two: Ann, Bo, Cas, Eve, Fay
+    scene Three: Bo, Dee, Eve, Fay, Gus
+    scene Four: Ann, Cas, Dee, Eve
+    mic V1: 173.8, 174.1, 174.5, 175
+    mic V2: 173.8, 174.1, 174.5, 175
+    mic V3: 173.8, 174.1, 174.5, 175
+    mic V4: 173.8, 174.1, 174.5, 175
+    mic V5: 173.8, 174.1, 174.5, 175
+
+**The right answer** is CLEAN. V1 to V5 are in no scene, so their settings can't matter. Without
+them, the program takes under a tenth of a second to put Ann to Gus on 863.5, 863.85, 864.6, 864.25,
+863, 865 and 863.35. Given those as `now` lines, it calls the whole show clean.
+
+**The program** says `NOT CLEAN: no clean plan was found`, with two clashes, one of them this:
+
+    2 × Fay (863.350) - Eve (863.000) = 863.700
+      is 0 kHz from Dee (863.700) and needs 100 kHz, in Three
+
+At `--effort 100` it takes a minute, and still has two. Three idle packs are enough at the default
+effort, and leave four clashes. Eight UHF units in a scene of their own had the same effect.
+
+README.md lets the search give up, and this was rare. It counts as a bug because a minute's work misses
+what takes a moment, in a show of a youth theater's size, and nothing points to the idle packs. Unlike
+the first review's bug, it needs no clash that can't be helped.
+
+### Bug 2: keeping a pack loses a clean plan that leaves it where it is
+
+    permit: 606 to 615
+    mic M1: 606 to 630 step 25 kHz
+    # ... and the same line for each of M2 to M13
+    scene Finale: M1, M2, M3, M4, M5, M6, M7, M8, M9, M10, M11, M12, M13
+    now M1: 613
+    keep: M1
+
+**The right answer** is CLEAN. NOTES.md says that "the search goes as if each kept microphone had only
+today's channel", and that of such a show, "the plan is clean if the same effort finds a clean plan
+without" today's settings. With `mic M1: 613` and no `keep` line, the default effort does find one,
+with or without the `now` line. Without it, that takes under a second.
+
+**The program** takes ten seconds to say `NOT CLEAN: no clean plan was found`:
+
+    3 × M12 (608.000) - 2 × M3 (606.000) = 612.000
+      is 0 kHz from M2 (612.000) and needs 50 kHz, in Finale
+
+It's also NOT CLEAN with both `mic M1: 613` and `keep: M1`, where keeping rules out nothing.
+`--effort 20` finds a clean plan. The same happens with M1 on 609, and it was only seen in shows
+that barely fit. With a permit of 606 to 614 and M1 on 607, keeping gives six clashes and the
+one-channel show five, though NOTES.md says "never more harmful".
+
+### For the owner to decide
+1. **Giving a page back can put two live microphones on the very same frequency.** Take seven units of
+   `863 to 865 step 25 kHz` in one scene, with that permit. The first page has one direct clash, 200 kHz
+   apart, and 24 ghosts. Given back with nothing changed, it retunes three packs and puts M3 and M4
+   both on 863.000, with 6 ghosts. Twelve units get five such pairs, where the first page had none
+   closer than 175 kHz. NOTES.md counts direct clashes "however close" with today's settings, but
+   without them the search takes a closer one to be worse. Two on one frequency can't be used at all.
+2. **`--from` may be given twice,** with no complaint, and the first page is then ignored.
