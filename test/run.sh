@@ -49,5 +49,12 @@ crowd 23 > packed.show
 expect_exit 1 "$PROGRAM" --effort 1 packed.show
 if grep 'needs 350 kHz' out; then exit 1; fi
 
+# Seven don't quite fit in 2 MHz. Given back, their page still has none under 175 kHz apart.
+crowd 7 | sed 's/606 to 6[13][04]/863 to 865/' > seven.show
+expect_exit 1 "$PROGRAM" --effort 1 seven.show
+mv out seven.page
+expect_exit 1 "$PROGRAM" --effort 1 --from seven.page seven.show
+awk '/needs 350 kHz/ && $2 < 175 { print; exit 1 }' out
+
 expect_exit 2 "$PROGRAM" absent.show
 [ ! -c /dev/full ] || expect_exit 3 sh -c '"$PROGRAM" tight.show > /dev/full'
