@@ -200,7 +200,14 @@ test "today's settings never make a plan worse, and no retune is needless" (seed
   }
 }
 
-test "one bad direct clash is less harm than two slight ones" {
+test "a plan that's given back never gets more harmful" (seed: Int, work: u16) {
+  var drawn = each(small_show(seed), theater_show(seed))
+  first = make(drawn, work, 0).settings
+  for mic, setting in first { drawn.mics[mic].today = setting }
+  expect model_harm(drawn, make(drawn, work, 0).settings) <= model_harm(drawn, first)
+}
+
+test "two slight direct clashes are less harm than one bad one" {
   trio = show_file.parse("""
     permit: 600 to 700
     mic A: 606
@@ -213,7 +220,7 @@ test "one bad direct clash is less harm than two slight ones" {
     now X: 606
     """)
 
-  expect make(trio, each(0, 100_000), 0).settings[2] == 606_000_000
+  expect make(trio, each(0, 100_000), 0).settings[2] == 606_300_000
 }
 
 // Each pair clashes today, and one retune mends it. In a plan from scratch, both would move.

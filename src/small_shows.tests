@@ -84,7 +84,7 @@ pub fn model_clashes(show: Show, f: [Hz]) -> List<List<Int>> {
   found
 }
 
-// Returns how many direct clashes the page would list, and how many in all.
+// Returns what the direct clashes count for, and how many clashes the page would list in all.
 pub fn model_harm(show: Show, f: [Hz]) -> (Int, Int) {
   var listed = Set<(Mix, List<Int>)>()
   for scene in show.scenes {
@@ -117,7 +117,13 @@ pub fn model_harm(show: Show, f: [Hz]) -> (Int, Int) {
     }
   }
 
-  (listed.count(clash => clash.0 is :direct), listed.size)
+  direct = listed.keys().filter(clash => clash.0 is :direct)
+  (direct.sum(((_, pair)) => model_direct_count(show, f[pair[0]], f[pair[1]])), listed.size)
+}
+
+fn model_direct_count(show: Show, x: Hz, y: Hz) -> Int {
+  share = F64((x - y).abs()) / F64(show.distances.get(:direct))
+  if share < 0.125 { 4 } else if share < 0.25 { 3 } else if share < 0.5 { 2 } else { 1 }
 }
 
 fn hits(show: Show, kind: Mix, signal: Int, victim: Int) -> Bool {
