@@ -1,12 +1,7 @@
 # Notes
 
 ## Open questions about the spec
-- What if a kept microphone's setting is off its steps or no longer permitted? Keeping it would break
-  rule 1, and a plan that moved it would rely on a retune that can't be done. So its `keep` line is
-  refused.
-- Do "no clean plan exists" and "the fewest for a clean plan" count plans that move a kept microphone?
-  They're taken to, as rules 6 and 8 stand. Where either is only known of the plans that leave the
-  kept ones alone, the page says that instead, in two new sentences that README.md gives.
+None.
 
 ## Rules that must always hold
 1. Every frequency that I'm given, as a setting or a spare, is on that unit's tuning steps and inside
@@ -42,8 +37,7 @@
 - The same show, today's settings and effort always get the same plan. Without today's settings, any
   change to the show may move every setting.
 - Permits add up. They may overlap, and how they're ordered or divided doesn't change the plan.
-- Where clashes remain, the search avoids direct ones first, and then tries for the fewest ghosts.
-  It spends a moment on the direct ones even at `--effort 0`.
+- Where clashes remain, the search spends a moment on the direct ones even at `--effort 0`.
 - Each clash is printed once, with all its scenes. One coincidence can hit several microphones, and
   then it's a clash for each. If one of its scenes has a semicolon in its name, each gets a line.
 - Microphones that are never live together may share a channel. The plan moves them apart where a
@@ -68,8 +62,8 @@
   with neither is new, and costs nothing. One whose old setting isn't allowed counts as a retune.
 - A run may take twice the time that its effort allows, even if it was instant without them. A very
   large show may take some seconds more, even at `--effort 0`.
-- Clean comes first, then less harm, and then fewer retunes. Less harm is fewer direct clashes, however
-  close, and then fewer clashes in the list, where one that's in several scenes counts once.
+- Clean comes first, then less harm, and then fewer retunes. A clash that's in several scenes does no
+  more harm than if it were in one.
 - The plan is clean if the same effort finds a clean plan without them, and is never more harmful than
   that effort's plan. Nor is it more harmful than today's, if every microphone could stay.
 - Any effort finds the fewest retunes, and says so, if a clean plan needs at most one microphone set.

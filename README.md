@@ -98,8 +98,8 @@ not, but it has to be whole, from its verdict to its Distances line.
 
 A clean plan comes first, and then the fewest retunes, so a run may take twice as long. If the search
 couldn't rule out fewer, the paragraph begins `Retunes: 2. A higher --effort might find fewer.` With
-no clean plan it begins `Retunes: 2.`, and less harm comes before fewer retunes: fewer direct clashes,
-and then fewer clashes. No pack is retuned just to stop sharing a channel.
+no clean plan it begins `Retunes: 2.`, and less harm comes before fewer retunes. No pack is retuned
+just to stop sharing a channel.
 
 ## Leaving some packs where they are
 
@@ -139,6 +139,10 @@ at any effort. Either way you get the least harmful plan that it found, with eac
       is 50 kHz from Cas (608.050) and needs 100 kHz, in Trio; Finale
 
 Switching off any one of those microphones in those scenes removes that clash.
+
+Harm goes by the direct clashes first. Each counts once, or twice if its gap is under half the direct
+distance, three times under a quarter, and four under an eighth. Less harm is a lower count, and then
+fewer clashes in the list. Retunes come last. A plan with clashes still may not be the best there is.
 
 ## How sure it is
 

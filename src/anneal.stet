@@ -6,6 +6,7 @@ import ./backtrack
 import ./channels { Channels, Run }
 import ./equations { Exclusion }
 import ./frequency { Hz, Span }
+import ./harm
 import ./mix { Distances, Mix }
 import ./show { MicId, Show }
 import ./solver { Solver }
@@ -18,9 +19,6 @@ table penalty(kind: Mix) -> Int {
   :twice_minus_one or :difference    => 2
   :fifth_order or :double or :triple => 1
 }
-
-// A direct clash costs its penalty again each time that the gap halves, up to this many in all.
-const direct_rings = 4
 
 // Each round starts afresh, since a move seldom escapes from a poor choice of fixed channels.
 const rounds = 4
@@ -45,7 +43,7 @@ fn Candidate.is_better_than(self, other: Candidate) -> Bool {
 
 // What a round is after, besides a low cost. No clean plan has fewer than `least_away` microphones
 // away from their homes.
-type Aim { homes: Map<MicId, Hz> = Map(), least_away: Int = 0, rings: Int = direct_rings }
+type Aim { homes: Map<MicId, Hz> = Map(), least_away: Int = 0 }
 
 spec fn Aim.is_allowed(self, show: Show) -> Bool {
   every mic, home in @homes { mic < show.mics.size and show.allows(mic, home) }
@@ -102,8 +100,7 @@ pub fn search_near_today(
   proved require solver.show == show, show.allows_all(fresh)
   claim solver.show == old solver.show and solver.show.allows_all(result)
 
-  // Here a direct clash is one direct clash, however close it is.
-  var aim = Aim { least_away, rings: 1 }
+  var aim = Aim { least_away }
   for mic in show.mic_ids() {
     if show.home(mic) is some(home) { aim.homes[mic] = home }
   }
@@ -118,7 +115,7 @@ pub fn search_near_today(
     from: List<Hz> = match round {
       1 => List.filled_by(fresh.size, mic => aim.homes.get(mic) else fresh[mic])
       2 => copy fresh
-      else => first_guess(edit solver, edit rng, Aim { rings: 1 }).settings
+      else => first_guess(edit solver, edit rng, Aim {}).settings
     }
 
     found = cool(edit solver, work / count, edit rng, from, aim)
@@ -151,10 +148,7 @@ fn priced(edit solver: Solver, settings: [Hz], aim: Aim) -> Candidate {
   everyone: List<MicId> = List.filled_by(settings.size, mic => mic)
   var cost = 0, away = 0
   for mic, setting in settings {
-    cost += cost_at(
-      price_list(solver.exclusions(mic, everyone[..mic], settings), aim.rings),
-      setting,
-    )
+    cost += cost_at(price_list(solver.exclusions(mic, everyone[..mic], settings)), setting)
     away += aim.away(mic, setting)
   }
 
@@ -186,7 +180,7 @@ fn first_guess(edit solver: Solver, edit rng: random.Rng, aim: Aim) -> Candidate
     invariant every done in order[..at] { placed.has(done) }
 
     if placed.has(mic) { continue }
-    prices = price_list(solver.exclusions(mic, placed, guess.settings), aim.rings)
+    prices = price_list(solver.exclusions(mic, placed, guess.settings))
     choice =
       aim.or_home(mic, choose(solver.usable[mic], prices, last_temperature, edit rng), prices)
     guess.settings[mic] = choice
@@ -230,7 +224,7 @@ fn cool(
     temperature = first_temperature * (last_temperature / first_temperature).pow(progress)
 
     mic = solver.unkept[rng.below(solver.unkept.size)]
-    prices = price_list(solver.exclusions(mic, everyone, current.settings), aim.rings)
+    prices = price_list(solver.exclusions(mic, everyone, current.settings))
     choice = aim.or_home(mic, choose(solver.usable[mic], prices, temperature, edit rng), prices)
     solver.work += 20 + solver.usable[mic].runs.size
 
@@ -247,15 +241,16 @@ fn cool(
 type Price { span: Span, cost: Int }
 
 // Adds up overlapping exclusions. The result covers every frequency once, lowest first.
-fn price_list(exclusions: [Exclusion], rings: Int) -> List<Price> {
+fn price_list(exclusions: [Exclusion]) -> List<Price> {
   var changes = List<(Int, Int)>()
   for exclusion in exclusions {
     (span, points) = (exclusion.span, penalty(exclusion.mix))
     half_width = (span.high - span.low) / 2
-    for ring in 0..if exclusion.mix is :direct { rings } else { 1 } {
-      inset = half_width - (half_width >> ring)
+    for part in harm.direct_parts {
+      inset = half_width - half_width / part
       changes.push((span.low + inset, points))
       changes.push((span.high - inset + 1, -points))
+      if exclusion.mix is not :direct { break }
     }
   }
 

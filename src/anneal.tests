@@ -55,7 +55,7 @@ test "finds the one clean plan that a first guess would miss" {
 test "with homes to go to, the running count of retunes is right too" (seed: Int, work: u8) {
   small = small_show(seed)
   homes = random_settings(small, seed ^ 1)
-  aim = Aim { homes: Map.of(small.mic_ids(), mic => (mic, homes[mic])), rings: 1 }
+  aim = Aim { homes: Map.of(small.mic_ids(), mic => (mic, homes[mic])) }
   var solver = Solver(small), rng = random.new(seed)
   from: List<Hz>? = if each(false, true) { random_settings(small, seed) } else { none }
   found = cool(edit solver, 20 * Int(work), edit rng, from, aim)

@@ -7,21 +7,31 @@ import ./sharing
 import ./show { MicId, Show }
 import ./solver { Solver }
 
-// The direct clashes matter first.
+// What the direct clashes count for matters first, and then the length of the list.
 data Harm { direct: Int, total: Int }
 
 Harm is Ordered
 
-// A clash counts once, however many scenes it's in.
-fn Harm.new(found: [Combination]) -> Harm {
-  different = Set.of(found)
-  Harm { direct: different.count(clash => clash.mix is :direct), total: different.size }
+// A direct clash counts once for each of these parts of the direct distance that its gap is under:
+// the whole, a half, a quarter and an eighth.
+pub const direct_parts: [Int; 4] = [1, 2, 4, 8]
+
+fn direct_count(show: Show, gap: Int) -> Int {
+  direct_parts.count(part => gap * part < show.distances.get(:direct))
+}
+
+// A clash is listed once, however many scenes it's in.
+fn Harm.new(show: Show, settings: [Hz], found: [Combination]) -> Harm {
+  listed = Set.of(found).keys()
+  direct = listed.filter(clash => clash.mix is :direct)
+  Harm { direct: direct.sum(clash => direct_count(show, clash.gap(settings))), total: listed.size }
 }
 
 fn of_plan(show: Show, settings: [Hz]) -> Harm {
   require show.knows_every_live_mic(), settings.size == show.mics.size
 
-  Harm(show.scenes.flat_map(scene => clashes.among(scene.live, settings, show.distances)))
+  found = show.scenes.flat_map(scene => clashes.among(scene.live, settings, show.distances))
+  Harm(show, settings, found)
 }
 
 // Counts just the clashes that `mic` would be in on `channel`.
@@ -30,7 +40,8 @@ fn of_channel(show: Show, settings: [Hz], mic: MicId, channel: Hz) -> Harm {
 
   var moved = copy settings
   moved[mic] = channel
-  Harm(show.scenes.flat_map(scene => clashes.involving(mic, scene.live, moved, show.distances)))
+  found = show.scenes.flat_map(scene => clashes.involving(mic, scene.live, moved, show.distances))
+  Harm(show, moved, found)
 }
 
 // Returns the least harmful plan, and of those the one with the fewest retunes.
@@ -85,9 +96,6 @@ fn is_no_worse(show: Show, settings: [Hz], mic: MicId, channel: Hz) -> Bool {
 }
 
 fn count_direct(show: Show, settings: [Hz], mic: MicId, channel: Hz) -> Int {
-  show.mic_ids().count(other => {
-    other != mic
-      and (settings[other] - channel).abs() < show.distances.get(:direct)
-      and show.scenes.any(scene => scene.live.has(mic) and scene.live.has(other))
-  })
+  others = show.mic_ids().filter(other => other != mic and show.are_live_together(mic, other))
+  others.sum(other => direct_count(show, (settings[other] - channel).abs()))
 }

@@ -260,7 +260,7 @@ test "with no clean plan, several move at once to lessen the harm, and the rest 
 
   plan = make(stuck, 200_000, 0)
   expect plan.verdict is :impossible
-  expect model_harm(stuck, plan.settings) == (1, 1) and model_retunes(stuck, plan.settings) == 4
+  expect model_harm(stuck, plan.settings) == (2, 1) and model_retunes(stuck, plan.settings) == 4
 }
 
 test "whatever the effort, kept microphones stay, and what's said of other plans is true" (

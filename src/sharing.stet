@@ -33,7 +33,7 @@ pub fn separate(show: Show, edit solver: Solver, edit settings: List<Hz>, movabl
 pub fn sharers(show: Show, settings: [Hz], mic: MicId) -> List<MicId> {
   show.mic_ids()[mic + 1..].filter(other => {
     (settings[other] - settings[mic]).abs() < show.distances.get(:direct)
-      and not show.scenes.any(scene => scene.live.has(mic) and scene.live.has(other))
+      and not show.are_live_together(mic, other)
   })
 }
 

@@ -88,6 +88,10 @@ pub spec fn Show.allows_all_but(self, moving: [MicId], settings: [Hz]) -> Bool {
     and every mic, setting in settings { moving.has(mic) or @allows(mic, setting) }
 }
 
+pub fn Show.are_live_together(self, a: MicId, b: MicId) -> Bool {
+  @scenes.any(scene => scene.live.has(a) and scene.live.has(b))
+}
+
 // Says whether one scene has all of these microphones live. They needn't be different.
 pub spec fn Show.has_together(self, a: MicId, b: MicId, c: MicId, d: MicId) -> Bool {
   any scene in @scenes {
