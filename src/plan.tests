@@ -316,3 +316,21 @@ test "no work goes on trying to move the kept ones" {
   pairs = show_file.parse("{clashing_pairs(20)}\nkeep: {names}")
   expect make(pairs, 200_000, 0).has_fewest_as_kept
 }
+
+test "keeping a pack is never more harmful than giving it only that channel" (
+  seed: Int,
+  work: u16,
+) {
+  kept = with_keeps(each(small_show(seed), theater_show(seed), tightly_packed_show(seed)), seed)
+  var narrowed = copy kept
+  (has_own_today, have_others_today) = (each(false, true), each(false, true))
+  for edit mic in narrowed.mics {
+    has_today = if mic.is_kept() { has_own_today } else { have_others_today }
+    if mic.is_kept() and mic.today is some(today) { mic.tuning.runs = [Run.only(today)] }
+    if not has_today { mic.today = none }
+    mic.keep_line = none
+  }
+
+  expect model_harm(kept, make(kept, work, 0).settings)
+    <= model_harm(narrowed, make(narrowed, work, 0).settings)
+}
