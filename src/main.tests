@@ -1144,3 +1144,148 @@ test "a direct clash counts again just under a half, a quarter and an eighth of 
     }
   })
 }
+
+test "a clash between kept packs brings on no other" with scenarios {
+  with_tool(() => {
+    input = """
+      permit: 606.000 to 614.000
+      permit: 173.800 to 175.000
+      mic Ann: 174.100, 175.000
+      mic Bo: 174.400, 175.000
+      mic Cas: 607.500, 608.100
+      mic Dee: 608.000, 608.300
+      mic Eve: 607.600, 608.600
+      mic Fay: 606.200, 607.200
+      scene Duet: Ann, Bo
+      scene Finale: Cas, Dee, Eve, Fay
+      now Ann: 174.100
+      now Bo: 174.400
+      keep: Ann, Bo
+      """
+
+    expect run_command("--effort 0 --spares 0 -", input: input) == CommandResult {
+      exit_code: 1,
+      stdout: """
+        NOT CLEAN: every plan that leaves the kept packs alone has a clash.
+
+        Microphone  Set to (MHz)  Spares
+        Ann         174.100       -
+        Bo          174.400       -
+        Cas         607.500       -
+        Dee         608.000       -
+        Eve         608.600       -
+        Fay         606.200       -
+
+        Retunes: 0.
+          Cas: new, on 607.500
+          Dee: new, on 608.000
+          Eve: new, on 608.600
+          Fay: new, on 606.200
+        Kept: Ann, Bo
+
+        Scene   Live  Result
+        Duet       2  1 clash
+        Finale     4  clean
+
+        1 clash, with frequencies in MHz:
+          Ann (174.100)
+            is 300 kHz from Bo (174.400) and needs 350 kHz, in Duet
+
+        {distances}
+        """,
+    }
+  })
+}
+
+test "nor does one between packs with one channel each, in their own scene" with scenarios {
+  with_tool(() => {
+    input = """
+      permit: 606.000 to 614.000
+      permit: 173.800 to 175.000
+      mic Ann: 174.100
+      mic Bo: 174.400
+      mic Cas: 607.500, 608.100
+      mic Dee: 608.000, 608.300
+      mic Eve: 607.600, 608.600
+      mic Fay: 606.200, 607.200
+      scene Finale: Ann, Bo, Cas, Dee, Eve, Fay
+      """
+
+    expect run_command("--effort 0 --spares 0 -", input: input) == CommandResult {
+      exit_code: 1,
+      stdout: """
+        NOT CLEAN: no clean plan exists with these channels, ranges and scenes.
+
+        Microphone  Set to (MHz)  Spares
+        Ann         174.100       -
+        Bo          174.400       -
+        Cas         607.500       -
+        Dee         608.000       -
+        Eve         608.600       -
+        Fay         606.200       -
+
+        Scene   Live  Result
+        Finale     6  1 clash
+
+        1 clash, with frequencies in MHz:
+          Ann (174.100)
+            is 300 kHz from Bo (174.400) and needs 350 kHz, in Finale
+
+        {distances}
+        """,
+    }
+  })
+}
+
+test "a clash between kept packs adds no retunes" with scenarios {
+  with_tool(() => {
+    input = """
+      permit: 606.000 to 614.000
+      permit: 173.800 to 175.000
+      mic Ann: 174.100, 175.000
+      mic Bo: 174.400, 175.000
+      mic Cas: 607.000, 609.600
+      mic Dee: 607.400, 610.000
+      mic Eve: 607.700, 609.000
+      mic Fay: 609.400, 610.100
+      scene Duet: Ann, Bo
+      scene Finale: Cas, Dee, Eve, Fay
+      now Ann: 174.100
+      now Bo: 174.400
+      now Cas: 607.000
+      now Dee: 610.000
+      now Eve: 609.000
+      now Fay: 610.100
+      keep: Ann, Bo
+      """
+
+    expect run_command("--effort 0 --spares 0 -", input: input) == CommandResult {
+      exit_code: 1,
+      stdout: """
+        NOT CLEAN: every plan that leaves the kept packs alone has a clash.
+
+        Microphone  Set to (MHz)  Spares
+        Ann         174.100       -
+        Bo          174.400       -
+        Cas         607.000       -
+        Dee         607.400       -
+        Eve         609.000       -
+        Fay         610.100       -
+
+        Retunes: 1.
+          Dee: 610.000 to 607.400
+        Kept: Ann, Bo
+
+        Scene   Live  Result
+        Duet       2  1 clash
+        Finale     4  clean
+
+        1 clash, with frequencies in MHz:
+          Ann (174.100)
+            is 300 kHz from Bo (174.400) and needs 350 kHz, in Duet
+
+        {distances}
+        """,
+    }
+  })
+}

@@ -334,3 +334,38 @@ test "keeping a pack is never more harmful than giving it only that channel" (
   expect model_harm(kept, make(kept, work, 0).settings)
     <= model_harm(narrowed, make(narrowed, work, 0).settings)
 }
+
+const kept_pair = """
+  permit: 173.8 to 175
+  mic Ann: 174.1, 175
+  mic Bo: 174.4, 175
+  now Ann: 174.1
+  now Bo: 174.4
+  keep: Ann, Bo
+  scene Duet: Ann, Bo
+  """
+
+const one_channel_pair = "permit: 173.8 to 175\nmic Ann: 174.1\nmic Bo: 174.4\nscene Duet: Ann, Bo"
+
+// The Finale's line comes last, so that more names can follow.
+fn finale_of(count: Size) -> Text {
+  names = List.filled_by(count, at => "M{at + 1}")
+  mics = names.map(name => "mic {name}: 606 to 630 step 25 kHz").join("\n")
+  "{mics}\nscene Finale: {names.join(", ")}"
+}
+
+test "eight that just fit have no direct clash beside a pair that's stuck with one" {
+  (guests, pair) = (each("", ", Ann, Bo"), each(kept_pair, one_channel_pair))
+  full = show_file.parse("permit: 606 to 608.45\n{finale_of(8)}{guests}\n{pair}")
+  expect model_harm(full, make(full, 1_000_000, 0).settings).0 == 1
+}
+
+test "twelve that need two retunes still need two beside a pair that's stuck" {
+  today = "606 606.35 606.8 607.35 607.75 608.25 608.85 610.65 611.5 612.2 613.35 614.65"
+  var text = "permit: 606 to 607.45, 608.05 to 616\n{finale_of(12)}\n{kept_pair}"
+  for at, setting in today.words().list() { text.add("\nnow M{at + 1}: {setting}") }
+
+  twelve = show_file.parse(text)
+  settings = make(twelve, 10_000_000, 0).settings
+  expect model_harm(twelve, settings) == (1, 1) and model_retunes(twelve, settings) == 2
+}
