@@ -5,7 +5,7 @@ import ./mix { Distances }
 import ./show { Mic, Scene }
 import ./show_file
 import ./small_shows {
-  model_channels, model_clashes, model_has_clean_plan, model_is_cramped, small_show,
+  model_channels, model_clashes, model_has_clean_plan, model_is_cramped, model_plans, small_show,
   model_fewest_retunes, model_harm, model_has_needless_retune, model_retunes, with_today,
   model_fewest_as_kept, model_free_channels, model_leaves_kept_alone, with_keeps,
 }
@@ -366,6 +366,55 @@ test "twelve that need two retunes still need two beside a pair that's stuck" {
   for at, setting in today.words().list() { text.add("\nnow M{at + 1}: {setting}") }
 
   twelve = show_file.parse(text)
-  settings = make(twelve, 10_000_000, 0).settings
+  settings = make(twelve, 1_000_000_000, 0).settings
   expect model_harm(twelve, settings) == (1, 1) and model_retunes(twelve, settings) == 2
+}
+
+// Adds two packs to every scene. Both are kept, or else have just one channel.
+fn with_stuck_pair(take show: Show, channels: [Hz; 2], are_kept: Bool) -> Show {
+  for channel in channels {
+    var mic = Mic { name: "On {channel}", tuning: Channels { runs: [Run.only(channel)] } }
+    if are_kept {
+      mic = Mic { ..mic, today: channel, keep_line: 1 }
+      mic.tuning.runs.push(Run.only(channel + 9_000_000))
+    }
+
+    for edit scene in show.scenes { scene.live.push(show.mics.size) }
+    show.mics.push(mic)
+    show.permitted.push(Span { low: channel, high: channel + 9_000_000 })
+  }
+
+  show
+}
+
+test "a clash among packs that can't move changes nobody else's setting" (seed: Int, work: u16) {
+  var drawn = each(theater_show(seed), tightly_packed_show(seed))
+  if each(false, true) { drawn = with_keeps(drawn, seed) }
+
+  // The pair is so far above the others that only a+b-c could bring it near them.
+  far = 100_000_000_000
+  drawn.distances.set(:two_minus_one, 0)
+  (clashing, are_kept) = (each(far + 1, 3 * far), each(false, true))
+  stuck = make(with_stuck_pair(drawn, [far, clashing], are_kept), work, 0)
+  clear = make(with_stuck_pair(drawn, [far, clashing + 1_000_000], are_kept), work, 0)
+  expect stuck.settings[..drawn.mics.size] == clear.settings[..drawn.mics.size]
+}
+
+test "a small show gets only the clashes that it's stuck with if it can, by the fewest retunes" (
+  seed: Int,
+) {
+  small = each(small_show(seed), with_keeps(small_show(seed), seed))
+  stuck = small.mic_ids().filter(mic => {
+    small.mics[mic].keep_line is not none or model_channels(small, mic).size == 1
+  })
+
+  plans = model_plans(small).filter(plan => {
+    model_leaves_kept_alone(small, plan)
+      and model_clashes(small, plan).all(mics => mics.all(mic => stuck.has(mic)))
+  })
+
+  best = plans.min_by(plan => model_retunes(small, plan)) else return
+  found = make(small, 1_000_000_000, 0).settings
+  expect model_harm(small, found) == model_harm(small, best)
+  expect model_retunes(small, found) == model_retunes(small, best)
 }
