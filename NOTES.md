@@ -18,6 +18,7 @@ None.
 10. A clean page, given back with its unchanged show, retunes nothing, unless a `now` line overrides it.
 11. Every pack that the page calls kept is on today's setting.
 12. Keeping a pack never hides a clash that it's in.
+13. Keeping a pack is never more harmful than giving it only that channel.
 
 ## Other rules
 - Every combination up to the third order is checked, and the fifth-order 3a-2b. The default

@@ -108,7 +108,8 @@ If you can't get at a pack, list it on a `keep` line. There may be several, anyw
     keep: Ann, Cas
 
 Each stays on today's setting, from its `now` line or from `--from`, even if that leaves a clash. The
-others are planned around it, and it gets its spares, clashes and notes as usual.
+others are planned around it, and it gets its spares, clashes and notes as usual. Keeping a pack is
+never more harmful than giving it only that channel.
 
     Retunes: 1, the fewest for a clean plan.
       Bo: 607.000 to 610.700
@@ -143,6 +144,9 @@ Switching off any one of those microphones in those scenes removes that clash.
 Harm goes by the direct clashes first. Each counts once, or twice if its gap is under half the direct
 distance, three times under a quarter, and four under an eighth. Less harm is a lower count, and then
 fewer clashes in the list. Retunes come last. A plan with clashes still may not be the best there is.
+
+A pack can't move if it's kept, or has just one allowed channel. A clash that's wholly among such packs
+is listed, but the others are planned as well as if it weren't checked, even in its own scene.
 
 ## How sure it is
 

@@ -33,8 +33,8 @@ const most_work_per_plan = 10_000.0
 // However low the effort, avoiding a direct clash is worth this much, about a tenth of a second.
 const least_spacing_work = 10_000_000
 
-// `cost` is the sum of the clashes' penalties, so it's 0 if the plan is clean. `away` counts the
-// microphones that have a home and aren't on it.
+// `cost` is the sum of the clashes' penalties, leaving out those that are wholly among microphones
+// that can't move. `away` counts the microphones that have a home and aren't on it.
 type Candidate { settings: List<Hz>, cost: Int, away: Int = 0 }
 
 fn Candidate.is_better_than(self, other: Candidate) -> Bool {
@@ -101,7 +101,7 @@ pub fn search_near_today(
   claim solver.show == old solver.show and solver.show.allows_all(result)
 
   var aim = Aim { least_away }
-  for mic in show.mic_ids() {
+  for mic in solver.movable {
     if show.home(mic) is some(home) { aim.homes[mic] = home }
   }
 
@@ -138,18 +138,22 @@ fn spaced_out(show: Show, work_limit: Int) -> List<Hz>? {
   var distances = Distances { by_mix: [0; 7] }
   distances.set(:direct, show.distances.get(:direct))
   var solver = Solver(Show { ..show, distances })
-  if backtrack.search(edit solver, work_limit) is :clean(settings) { settings } else { none }
+  if backtrack.search_movable(edit solver, work_limit) is :clean(settings) {
+    settings
+  } else {
+    none
+  }
 }
 
 fn priced(edit solver: Solver, settings: [Hz], aim: Aim) -> Candidate {
   proved require solver.show.allows_all(settings)
   claim solver.show == old solver.show and result.settings == settings
 
-  everyone: List<MicId> = List.filled_by(settings.size, mic => mic)
-  var cost = 0, away = 0
-  for mic, setting in settings {
-    cost += cost_at(price_list(solver.exclusions(mic, everyone[..mic], settings)), setting)
-    away += aim.away(mic, setting)
+  var cost = 0, away = 0, placed = solver.stuck_mics()
+  for mic in copy solver.movable {
+    cost += cost_at(price_list(solver.exclusions(mic, placed, settings)), settings[mic])
+    away += aim.away(mic, settings[mic])
+    placed.push(mic)
   }
 
   Candidate { settings, cost, away }
@@ -161,12 +165,12 @@ fn first_guess(edit solver: Solver, edit rng: random.Rng, aim: Aim) -> Candidate
   proved require aim.is_allowed(solver.show)
   claim solver.show == old solver.show and solver.show.allows_all(result.settings)
 
-  var order: List<MicId> = List.filled_by(solver.usable.size, mic => mic)
+  var order = copy solver.movable
   rng.shuffle(edit order)
   order.sort_by(mic => solver.usable[mic].count())
 
-  var guess = Candidate { settings: List.filled(order.size, Hz(0)), cost: 0 }
-  var placed = List<MicId>()
+  var guess = Candidate { settings: solver.lowest, cost: 0 }
+  var placed = solver.stuck_mics()
   for mic in order {
     home = aim.homes.get(mic) else continue
     if solver.exclusions(mic, placed, guess.settings).any(each => each.span.has(home)) { continue }
@@ -174,10 +178,9 @@ fn first_guess(edit solver: Solver, edit rng: random.Rng, aim: Aim) -> Candidate
     placed.push(mic)
   }
 
-  prove every mic in 0..order.size { order.has(mic) }
   for at, mic in order {
     invariant solver.show.allows_each(placed, guess.settings)
-    invariant every done in order[..at] { placed.has(done) }
+    invariant every each in 0..guess.settings.size { placed.has(each) or order[at..].has(each) }
 
     if placed.has(mic) { continue }
     prices = price_list(solver.exclusions(mic, placed, guess.settings))
@@ -212,7 +215,7 @@ fn cool(
     first_guess(edit solver, edit rng, aim)
   }
 
-  if solver.unkept.is_empty() { return current }
+  if solver.movable.is_empty() { return current }
 
   var best = copy current
   everyone: List<MicId> = List.filled_by(current.settings.size, mic => mic)
@@ -223,7 +226,7 @@ fn cool(
     progress = F64(solver.work - start) / F64(work)
     temperature = first_temperature * (last_temperature / first_temperature).pow(progress)
 
-    mic = solver.unkept[rng.below(solver.unkept.size)]
+    mic = solver.movable[rng.below(solver.movable.size)]
     prices = price_list(solver.exclusions(mic, everyone, current.settings))
     choice = aim.or_home(mic, choose(solver.usable[mic], prices, temperature, edit rng), prices)
     solver.work += 20 + solver.usable[mic].runs.size

@@ -1,5 +1,7 @@
 import ./show_file
-import ./small_shows { model_channels, model_clashes, random_settings, small_show, with_today }
+import ./small_shows {
+  model_channels, model_unstuck_clashes, random_settings, small_show, with_today,
+}
 
 fn khz_for(text: Str) -> List<Int> {
   parsed = show_file.parse(text)
@@ -7,12 +9,15 @@ fn khz_for(text: Str) -> List<Int> {
   search(parsed, edit solver, 200_000).map(setting => setting / 1000)
 }
 
-test "the running cost is 0 just when the plan is clean" (seed: Int, work: u8) {
+test "the running cost is 0 just when every clash is among those that can't move" (
+  seed: Int,
+  work: u8,
+) {
   small = small_show(seed)
   var solver = Solver(small), rng = random.new(seed)
   from: List<Hz>? = if each(false, true) { random_settings(small, seed) } else { none }
   found = cool(edit solver, 20 * Int(work), edit rng, from)
-  expect (found.cost == 0) == model_clashes(small, found.settings).is_empty()
+  expect (found.cost == 0) == model_unstuck_clashes(small, found.settings).is_empty()
   for mic, setting in found.settings { expect model_channels(small, mic).has(setting) }
 }
 
@@ -59,7 +64,7 @@ test "with homes to go to, the running count of retunes is right too" (seed: Int
   var solver = Solver(small), rng = random.new(seed)
   from: List<Hz>? = if each(false, true) { random_settings(small, seed) } else { none }
   found = cool(edit solver, 20 * Int(work), edit rng, from, aim)
-  expect (found.cost == 0) == model_clashes(small, found.settings).is_empty()
+  expect (found.cost == 0) == model_unstuck_clashes(small, found.settings).is_empty()
   expect found.away == small.mic_ids().count(mic => found.settings[mic] != homes[mic])
 }
 

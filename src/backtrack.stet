@@ -65,6 +65,17 @@ pub fn search(edit solver: Solver, work_limit: Int) -> Outcome {
   )
 }
 
+// The same, but it overlooks clashes that are wholly among microphones that can't move.
+pub fn search_movable(edit solver: Solver, work_limit: Int) -> Outcome {
+  claim solver.show == old solver.show
+  claim if result is :clean(settings) { solver.show.allows_all(settings) }
+  claim if result is :impossible {
+    every plan: List<Hz> { not is_clean_plan(solver.show, plan) }
+  }
+
+  search_around(solver.lowest, solver.movable, edit solver, work_limit)
+}
+
 // The same, but only the microphones in `moving` are set, and the rest keep their `settings`. It
 // doesn't look for clashes among those that stay.
 pub fn search_around(

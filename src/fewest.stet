@@ -14,10 +14,11 @@ import ./solver { Solver }
 pub data Finding { outcome: Outcome, at_least: Int }
 
 // Gives up once the solver's work has passed `work_limit`, but not while it's trying plans that set
-// at most one microphone. It spends no work on trying to move those in `fixed`.
-pub fn search(show: Show, edit solver: Solver, work_limit: Int, fixed: [MicId] = []) -> Finding {
+// at most one microphone. Its plan may still have clashes that are wholly among microphones that
+// can't move.
+pub fn search(show: Show, edit solver: Solver, work_limit: Int) -> Finding {
   require show.knows_every_live_mic()
-  proved require solver.show == show, show.pins(fixed)
+  proved require solver.show == show
   claim solver.show == show
   claim if result.outcome is :clean(settings) { show.allows_all(settings) }
   claim result.at_least >= retunes.unavoidable(show)
@@ -35,13 +36,14 @@ pub fn search(show: Show, edit solver: Solver, work_limit: Int, fixed: [MicId] =
   }
 
   homes = List.filled_by(show.mics.size, mic => show.home(mic))
-  settings: List<Hz> = homes.map(home => home else 0)
-  moving = show.mic_ids().filter(mic => homes[mic] is none)
-  undecided = show.mic_ids().filter(mic => show.home(mic) is not none and not fixed.has(mic))
+  settings = List.filled_by(homes.size, mic => homes[mic] else solver.lowest[mic])
+  moving = solver.movable.filter(mic => homes[mic] is none)
+  spec movable = solver.movable
+  undecided = show.mic_ids().filter(mic => show.home(mic) is not none and solver.movable.has(mic))
   prove every mic in 0..homes.size {
     show.mic_ids()[mic] == mic
-      and moving.has(mic) == (homes[mic] is none)
-      and undecided.has(mic) == (homes[mic] is not none and not fixed.has(mic))
+      and moving.has(mic) == (homes[mic] is none and movable.has(mic))
+      and undecided.has(mic) == (homes[mic] is not none and movable.has(mic))
   }
 
   prove every today: List<Hz> {
@@ -49,13 +51,14 @@ pub fn search(show: Show, edit solver: Solver, work_limit: Int, fixed: [MicId] =
   }
 
   unsolved = clashes_without(show, moving, settings)
+    .filter(clash => undecided.any(mic => clash.involves(mic)))
   unavoidable = retunes.count_unavoidable(show)
   prove every plan: List<Hz> {
     if show.allows_all(plan) {
       retunes.needed_for(show, plan) == unavoidable + count_moved(undecided, plan, settings)
     }
   } by {
-    retunes_add_up(show, plan, settings, fixed, show.mic_ids())
+    retunes_add_up(show, plan, settings, movable, show.mic_ids())
   }
 
   for extra in 0..undecided.size + 1 {
@@ -78,20 +81,20 @@ spec fn count_moved(mics: [MicId], plan: [Hz], settings: [Hz]) -> Int {
 }
 
 // A plan retunes all those that can't stay, and some of the others.
-proof fn retunes_add_up(show: Show, plan: [Hz], settings: [Hz], fixed: [MicId], mics: [MicId]) {
-  require show.pins(fixed)
+proof fn retunes_add_up(show: Show, plan: [Hz], settings: [Hz], movable: [MicId], mics: [MicId]) {
   require show.allows_all(plan), settings.size == plan.size, every mic in mics { mic < plan.size }
   require every mic in mics { show.home(mic) is not some(home) or settings[mic] == home }
+  require every mic in mics { movable.has(mic) or plan[mic] == settings[mic] }
   claim mics.count(mic => show.mics[mic].today is some(today) and today != plan[mic])
     == mics.count(mic => show.mics[mic].today is some(today) and not show.allows(mic, today))
       + count_moved(
-        mics.filter(mic => show.home(mic) is not none and not fixed.has(mic)),
+        mics.filter(mic => show.home(mic) is not none and movable.has(mic)),
         plan,
         settings,
       )
 
   if not mics.is_empty() {
-    retunes_add_up(show, plan, settings, fixed, mics[..mics.size - 1])
+    retunes_add_up(show, plan, settings, movable, mics[..mics.size - 1])
   }
 }
 
@@ -106,6 +109,15 @@ spec fn are_unsolved(show: Show, found: [Combination], moving: [MicId], settings
         not (is_clean_plan(show, plan) and clash.is_unmoved(plan, settings))
       }
   }
+}
+
+// Says whether there's a clash that's wholly among microphones that can't move.
+pub fn has_stuck_clash(show: Show, solver: Solver) -> Bool {
+  require show.knows_every_live_mic()
+  proved require solver.show == show
+  claim every plan: List<Hz> { not (result and is_clean_plan(show, plan)) }
+
+  not clashes_without(show, solver.movable, solver.lowest).is_empty()
 }
 
 // Returns the clashes between the microphones that aren't in `moving`.
@@ -130,7 +142,7 @@ fn clashes_without(show: Show, moving: [MicId], settings: [Hz]) -> List<Combinat
   all
 }
 
-// `settings` are today's. They mean nothing for a microphone that can't stay.
+// `settings` are today's, or the lowest channel of a microphone that can't stay.
 type Start { settings: List<Hz>, work_limit: Int }
 
 // Says whether `plan` is clean, and sets only those in `moving` and `extra` of those in

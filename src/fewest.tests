@@ -1,6 +1,7 @@
 import ./show_file
 import ./small_shows {
-  model_channels, model_clashes, model_fewest_retunes, model_retunes, small_show, with_today,
+  model_channels, model_fewest_retunes, model_plans, model_retunes, model_unstuck_clashes,
+  small_show, with_today,
 }
 
 fn finding_for(show: Show, work_limit: Int) -> Finding {
@@ -11,14 +12,17 @@ fn finding_for(show: Show, work_limit: Int) -> Finding {
 test "finds the fewest retunes that trying every plan does" (seed: Int) {
   small = with_today(small_show(seed), seed)
   found = finding_for(small, Int.max_value())
+  plans = model_plans(small).filter(plan => model_unstuck_clashes(small, plan).is_empty())
+  is_stuck = has_stuck_clash(small, Solver(small))
   match found.outcome {
     :clean(settings) => {
-      expect model_clashes(small, settings).is_empty()
+      expect model_unstuck_clashes(small, settings).is_empty()
       for mic, setting in settings { expect model_channels(small, mic).has(setting) }
       expect model_retunes(small, settings) == found.at_least
-      expect model_fewest_retunes(small) == found.at_least
+      expect plans.map(plan => model_retunes(small, plan)).min() == found.at_least
+      expect model_fewest_retunes(small) == if is_stuck { none } else { found.at_least }
     }
-    :impossible => expect model_fewest_retunes(small) is none
+    :impossible => expect plans.is_empty()
     :gave_up => panic("there was no limit")
   }
 }

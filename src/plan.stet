@@ -132,7 +132,7 @@ pub fn make(show: Show, work: Size, spare_count: Size) -> Plan {
   (kept, pinned) = (keeping.kept_mics(show), keeping.pinned(show))
   proof keeping.pinning_is_exact(pinned, show)
   proof keeping.pinning_adds_no_room(pinned, show)
-  proposal = propose(pinned, kept, work)
+  proposal = propose(pinned, work)
   settings = proposal.settings
   if not are_allowed(show, settings) { stop_for_forbidden_setting() }
 
@@ -209,9 +209,8 @@ spec fn Proposal.is_true_of(self, show: Show) -> Bool {
     }
 }
 
-fn propose(show: Show, kept: [MicId], work: Size) -> Proposal {
+fn propose(show: Show, work: Size) -> Proposal {
   require show.knows_every_live_mic()
-  proved require show.pins(kept)
   claim result.is_true_of(show)
   claim every today: List<Hz> {
     if show.is_tuned_to(today) and is_clean_plan(show, today) { result.settings == today }
@@ -219,7 +218,7 @@ fn propose(show: Show, kept: [MicId], work: Size) -> Proposal {
 
   var solver = Solver(show)
   if show.has_today() {
-    from_today(show, kept, edit solver, work)
+    from_today(show, edit solver, work)
   } else {
     from_scratch(show, edit solver, work)
   }
@@ -227,11 +226,12 @@ fn propose(show: Show, kept: [MicId], work: Size) -> Proposal {
 
 // Takes no notice of today's settings, or of the work that the solver has already done.
 fn from_scratch(show: Show, edit solver: Solver, work: Size) -> Proposal {
+  require show.knows_every_live_mic()
   proved require solver.show == show
   claim solver.show == show and result.is_true_of(show)
 
   solver.work = 0
-  outcome = backtrack.search(edit solver, work / 5)
+  outcome = backtrack.search_movable(edit solver, work / 5)
   var settings = if outcome is :clean(found) {
     found
   } else {
@@ -239,11 +239,10 @@ fn from_scratch(show: Show, edit solver: Solver, work: Size) -> Proposal {
   }
 
   sharing.separate(show, edit solver, edit settings, show.mic_ids())
-  Proposal {
-    settings,
-    is_hopeless: outcome is :impossible,
-    least_retunes: retunes.count_unavoidable(show),
-  }
+
+  // At no effort, nothing is tried that could rule out a clean plan.
+  is_hopeless = outcome is :impossible or (work > 0 and fewest.has_stuck_clash(show, solver))
+  Proposal { settings, is_hopeless, least_retunes: retunes.count_unavoidable(show) }
 }
 
 // From the default effort up, a small show is searched to the end, however many scenes it has.
@@ -254,19 +253,20 @@ fn exact_limit(show: Show, work: Size, share: Int) -> Int {
   if work >= work_to_finish_small_shows and fewest.is_small(show) { Int.max_value() } else { share }
 }
 
-fn from_today(show: Show, kept: [MicId], edit solver: Solver, work: Size) -> Proposal {
+fn from_today(show: Show, edit solver: Solver, work: Size) -> Proposal {
   require show.knows_every_live_mic()
-  proved require solver.show == show, show.pins(kept)
+  proved require solver.show == show
   claim solver.show == show and result.is_true_of(show)
   claim every today: List<Hz> {
     if show.is_tuned_to(today) and is_clean_plan(show, today) { result.settings == today }
   }
 
-  exact = fewest.search(show, edit solver, exact_limit(show, work, work / 3), kept)
+  is_stuck = fewest.has_stuck_clash(show, solver)
+  exact = fewest.search(show, edit solver, exact_limit(show, work, work / 3))
   if exact.outcome is :clean(found) {
     var settings = found
     sharing.separate(show, edit solver, edit settings, retunes.moved_mics(show, found))
-    return Proposal { settings, is_hopeless: false, least_retunes: exact.at_least }
+    return Proposal { settings, is_hopeless: is_stuck, least_retunes: exact.at_least }
   }
 
   // This is the very search that runs without today's settings, so they never cost a clean plan.
@@ -280,7 +280,7 @@ fn from_today(show: Show, kept: [MicId], edit solver: Solver, work: Size) -> Pro
 
   var settings = harm.least(show, plans)
   harm.settle(show, edit solver, edit settings)
-  is_hopeless = fresh.is_hopeless or exact.outcome is :impossible
+  is_hopeless = is_stuck or fresh.is_hopeless or exact.outcome is :impossible
   Proposal { settings, is_hopeless, least_retunes: exact.at_least }
 }
 

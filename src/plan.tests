@@ -5,9 +5,10 @@ import ./mix { Distances }
 import ./show { Mic, Scene }
 import ./show_file
 import ./small_shows {
-  model_channels, model_clashes, model_has_clean_plan, model_is_cramped, model_plans, small_show,
-  model_fewest_retunes, model_harm, model_has_needless_retune, model_retunes, with_today,
-  model_fewest_as_kept, model_free_channels, model_leaves_kept_alone, with_keeps,
+  model_channels, model_clashes, model_has_clean_plan, model_is_cramped, model_plans,
+  model_unstuck_clashes, small_show, model_fewest_retunes, model_harm, model_has_needless_retune,
+  model_retunes, with_today, model_fewest_as_kept, model_free_channels, model_leaves_kept_alone,
+  with_keeps,
 }
 import ./theater_shows { theater_show }
 
@@ -404,13 +405,8 @@ test "a small show gets only the clashes that it's stuck with if it can, by the 
   seed: Int,
 ) {
   small = each(small_show(seed), with_keeps(small_show(seed), seed))
-  stuck = small.mic_ids().filter(mic => {
-    small.mics[mic].keep_line is not none or model_channels(small, mic).size == 1
-  })
-
   plans = model_plans(small).filter(plan => {
-    model_leaves_kept_alone(small, plan)
-      and model_clashes(small, plan).all(mics => mics.all(mic => stuck.has(mic)))
+    model_leaves_kept_alone(small, plan) and model_unstuck_clashes(small, plan).is_empty()
   })
 
   best = plans.min_by(plan => model_retunes(small, plan)) else return

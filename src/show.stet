@@ -64,13 +64,6 @@ pub spec fn Show.is_tuned_to(self, settings: [Hz]) -> Bool {
 // Says whether `settings` leave a microphone where it is today.
 pub fn Show.stays(self, mic: MicId, settings: [Hz]) -> Bool { @mics[mic].today == settings[mic] }
 
-// Says whether each of `mics` is allowed no setting but today's.
-pub spec fn Show.pins(self, mics: [MicId]) -> Bool {
-  every mic in mics {
-    mic < @mics.size and every x: Hz { not @allows(mic, x) or @mics[mic].today == x }
-  }
-}
-
 pub spec fn Show.allows_all(self, settings: [Hz]) -> Bool {
   settings.size == @mics.size and every mic, setting in settings { @allows(mic, setting) }
 }

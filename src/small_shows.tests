@@ -84,6 +84,15 @@ pub fn model_clashes(show: Show, f: [Hz]) -> List<List<Int>> {
   found
 }
 
+// The same, without those that are wholly among microphones that are kept or have one channel.
+pub fn model_unstuck_clashes(show: Show, f: [Hz]) -> List<List<Int>> {
+  movable = show.mic_ids().filter(mic => {
+    show.mics[mic].keep_line is none and model_channels(show, mic).size > 1
+  })
+
+  model_clashes(show, f).filter(mics => mics.any(mic => movable.has(mic)))
+}
+
 // Returns what the direct clashes count for, and how many clashes the page would list in all.
 pub fn model_harm(show: Show, f: [Hz]) -> (Int, Int) {
   var listed = Set<(Mix, List<Int>)>()

@@ -3,16 +3,17 @@
 import ./channels { Channels }
 import ./equations { Equations, Exclusion, rule_out }
 import ./frequency { Hz, Span }
-import ./groups { fits, fits_newest, fits_trio }
+import ./groups { are_different, fits, fits_newest, fits_trio }
 import ./show { MicId, Show }
 
 pub type Solver {
   pub readonly show: ProofOnly<Show>,
   pub readonly usable: List<Channels>,  // for each microphone
-  pub readonly unkept: List<MicId>,
-  bounds: List<Span>,          // of each microphone's usable channels
-  scenes_of: List<List<Int>>,  // for each microphone
-  is_live: List<List<Bool>>,   // for each microphone, and then each scene
+  pub readonly lowest: List<Hz>,        // of each microphone's usable channels
+  pub readonly movable: List<MicId>,    // those that have more than one. The rest are stuck.
+  bounds: List<Span>,                   // of each microphone's usable channels
+  scenes_of: List<List<Int>>,           // for each microphone
+  is_live: List<List<Bool>>,            // for each microphone, and then each scene
   equations: Equations,
 
   // Roughly how many steps have been taken. The searches stop by this and not by the clock, so that
@@ -22,7 +23,11 @@ pub type Solver {
   // Everything that it keeps is true of the show.
   claim @usable.size == @show.mics.size and @bounds.size == @show.mics.size
   claim @scenes_of.size == @show.mics.size and @is_live.size == @show.mics.size
-  claim every mic in @unkept { mic < @show.mics.size }
+  claim @show.allows_all(@lowest) and are_different(@movable)
+  claim every mic in @movable { mic < @show.mics.size }
+  claim every mic in 0..@lowest.size {
+    @movable.has(mic) or every x: Hz { not @show.allows(mic, x) or x == @lowest[mic] }
+  }
   claim @equations.distances == @show.distances
   claim every mic in 0..@usable.size {
     every x: Hz { @usable[mic].has(x) == @show.allows(mic, x) }
@@ -47,6 +52,7 @@ pub fn Solver.new(show: Show) -> Solver {
   claim result.show == show
 
   usable = List.filled_by(show.mics.size, mic => show.usable_channels(mic))
+  ends = usable.map(each => each.ends())
   band = Channels { runs: usable.flat_map(each => each.runs) }.bounds()
   is_live = List.filled_by(show.mics.size, mic => show.scenes.map(scene => scene.live.has(mic)))
   scenes = List.filled_by(show.scenes.size, scene => scene)
@@ -54,11 +60,21 @@ pub fn Solver.new(show: Show) -> Solver {
     show: proof_only(show),
     bounds: usable.map(each => each.bounds()),
     usable,
-    unkept: show.mic_ids().filter(mic => not show.mics[mic].is_kept()),
+    lowest: ends.map(each => each.low),
+    movable: show.mic_ids().filter(mic => ends[mic].low < ends[mic].high),
     scenes_of: is_live.map(is_in => scenes.filter(scene => is_in[scene])),
     is_live,
     equations: Equations(band, show.distances),
   }
+}
+
+pub fn Solver.stuck_mics(self) -> List<MicId> {
+  claim every mic: MicId {
+    result.has(mic) == (mic < @usable.size and not @movable.has(mic))
+  }
+
+  everyone: List<MicId> = List.filled_by(@usable.size, mic => mic)
+  everyone.filter(mic => not @movable.has(mic))
 }
 
 // Returns what the microphones in `others` rule out for `mic`, which is skipped if it's among them.
