@@ -1,5 +1,5 @@
-// Looks for the plan with the least harmful clashes, by simulated annealing. Each move retunes one
-// microphone to a random channel, and favors the cheap channels more and more as a round goes on.
+// Looks for the plan with the least harmful clashes, by simulated annealing. Each microphone in
+// turn moves to a random channel, and favors the cheap channels more and more as a round goes on.
 
 import random
 import ./backtrack
@@ -26,6 +26,13 @@ const rounds = 4
 // These did best in trials on crowded shows of 12 to 40 microphones.
 const first_temperature = 3.0
 const last_temperature = 0.3
+
+// `progress` goes from 0 to 1. A round lingers halfway between the two temperatures, since that's
+// where a show that barely fits finds its clean plan.
+fn temperature_at(progress: F64) -> F64 {
+  cooled = 0.5 + 4.0 * (progress - 0.5).powi(3)
+  first_temperature * (last_temperature / first_temperature).pow(cooled)
+}
 
 // A show with few possible plans stops early, since more moves would only repeat them.
 const most_work_per_plan = 10_000.0
@@ -217,16 +224,15 @@ fn cool(
 
   if solver.movable.is_empty() { return current }
 
-  var best = copy current
+  var best = copy current, turn = rng.below(solver.movable.size)
   everyone: List<MicId> = List.filled_by(current.settings.size, mic => mic)
 
   while not aim.is_met_by(best) and solver.work - start < work {
     invariant solver.show.allows_all(current.settings) and solver.show.allows_all(best.settings)
 
-    progress = F64(solver.work - start) / F64(work)
-    temperature = first_temperature * (last_temperature / first_temperature).pow(progress)
-
-    mic = solver.movable[rng.below(solver.movable.size)]
+    temperature = temperature_at(F64(solver.work - start) / F64(work))
+    turn = (turn + 1) % solver.movable.size
+    mic = solver.movable[turn]
     prices = price_list(solver.exclusions(mic, everyone, current.settings))
     choice = aim.or_home(mic, choose(solver.usable[mic], prices, temperature, edit rng), prices)
     solver.work += 20 + solver.usable[mic].runs.size

@@ -8,7 +8,7 @@ others() {
   echo "scene Finale: $(seq 13 | sed 's/^/M/' | paste -s -d , -)"
 }
 
-for channel in 613 609; do
+for channel in 613 609 606; do
   { echo "mic M1: $channel"; others; } | "$PROGRAM" -
   { echo 'mic M1: 606 to 630 step 25 kHz'; others; echo "now M1: $channel"; echo 'keep: M1'; } |
     "$PROGRAM" -
