@@ -1289,3 +1289,57 @@ test "a clash between kept packs adds no retunes" with scenarios {
     }
   })
 }
+
+test "the fewest retunes of each group add up" with scenarios {
+  with_tool(() => {
+    input = """
+      permit: 606.000 to 614.000
+      permit: 863.000 to 865.000
+      mic Ann: 863.100
+      mic Bo: 863.200, 864.000
+      mic Cas: 606.000
+      mic Dee: 606.100, 607.000
+      mic Eve: 864.000, 864.900
+      scene One: Ann, Bo
+      scene Two: Cas, Dee
+      now Ann: 863.100
+      now Bo: 863.200
+      now Cas: 606.000
+      now Dee: 606.100
+      """
+
+    expect run_command("--spares 0 -", input: input) == CommandResult {
+      stdout: """
+        CLEAN: every checked combination keeps its distance in every scene.
+
+        Microphone  Set to (MHz)  Spares
+        Ann         863.100       -
+        Bo          864.000       -
+        Cas         606.000       -
+        Dee         607.000       -
+        Eve         864.900       -
+
+        Retunes: 2, the fewest for a clean plan.
+          Bo: 863.200 to 864.000
+          Dee: 606.100 to 607.000
+          Eve: new, on 864.900
+
+        Scene  Live  Result
+        One       2  clean
+        Two       2  clean
+
+        Note: Eve is in no scene, so it wasn't checked against anything.
+
+        {distances}
+        """,
+    }
+  })
+}
+
+test "a kept pack whose setting isn't permitted is refused" with scenarios {
+  with_tool(() => {
+    duet = "permit: 608 to 614\nmic Ann: 607, 609\nmic Bo: 610\nscene Duet: Ann, Bo"
+    expect run_command("-", input: "{duet}\nnow Ann: 607\nnow Bo: 610\nkeep: Ann\n")
+      == refusal("mics: -: line 7: 'Ann' can't be kept, since 607.000 isn't permitted")
+  })
+}

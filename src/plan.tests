@@ -414,3 +414,28 @@ test "a small show gets only the clashes that it's stuck with if it can, by the 
   expect model_harm(small, found) == model_harm(small, best)
   expect model_retunes(small, found) == model_retunes(small, best)
 }
+
+test "packs that are idle, or only have solos, don't cost the others their clean plan" {
+  var text = """
+    permit: 863 to 865, 173.8 to 175
+    mic Ann: 863 to 865 step 25 kHz
+    mic Bo: 863 to 865 step 25 kHz
+    mic Cas: 863.3, 864.35, 864.6, 864.9
+    mic Dee: 863 to 865 step 25 kHz
+    mic Eve: 863 to 865 step 25 kHz
+    mic Fay: 863 to 865 step 25 kHz
+    mic Gus: 863 to 865 step 25 kHz
+    scene One: Cas, Fay, Gus
+    scene Two: Ann, Bo, Cas, Eve, Fay
+    scene Three: Bo, Dee, Eve, Fay, Gus
+    scene Four: Ann, Cas, Dee, Eve
+    """
+
+  has_solos = each(false, true)
+  for id in 1..=5 {
+    text.add("\nmic V{id}: 173.8, 174.1, 174.5, 175")
+    if has_solos { text.add("\nscene Solo {id}: V{id}") }
+  }
+
+  expect make(show_file.parse(text), 100_000_000, 0).verdict == :clean
+}
