@@ -5,10 +5,10 @@ import ./mix { Distances }
 import ./show { Mic, Scene }
 import ./show_file
 import ./small_shows {
-  model_channels, model_clashes, model_has_clean_plan, model_is_cramped, model_plans,
-  model_unstuck_clashes, small_show, model_fewest_retunes, model_harm, model_has_needless_retune,
-  model_retunes, with_today, model_fewest_as_kept, model_free_channels, model_leaves_kept_alone,
-  with_keeps,
+  model_channels, model_clashes, model_has_clean_plan, model_is_cramped, model_plans, model_group,
+  with_only, model_unstuck_clashes, small_show, model_fewest_retunes, model_harm,
+  model_has_needless_retune, model_retunes, with_today, model_fewest_as_kept, model_free_channels,
+  model_leaves_kept_alone, with_keeps,
 }
 import ./theater_shows { theater_show }
 
@@ -438,4 +438,28 @@ test "packs that are idle, or only have solos, don't cost the others their clean
   }
 
   expect make(show_file.parse(text), 100_000_000, 0).verdict == :clean
+}
+
+// Each scene draws on every second microphone, so that there are several groups on the same bands.
+fn divided_show(seed: Int) -> Show {
+  var drawn = theater_show(seed)
+  for at in 0..drawn.scenes.size { drawn.scenes[at].live.retain(mic => mic % 2 == at % 2) }
+  drawn
+}
+
+test "each group comes out as well as in a show of its own" (seed: Int, work: u16) {
+  plain = each(small_show(seed), divided_show(seed))
+  drawn = each(plain, with_today(plain, seed), with_keeps(plain, seed))
+  whole = make(drawn, work, 0)
+  var are_all_fewest = true
+  for group in Set.of(drawn.mic_ids().map(mic => model_group(drawn, mic))) {
+    own = with_only(drawn, group)
+    (alone, together) = (make(own, work, 0), group.map(mic => whole.settings[mic]))
+    expect (model_harm(own, together), model_retunes(own, together))
+      <= (model_harm(own, alone.settings), model_retunes(own, alone.settings))
+    if alone.verdict is :impossible { expect whole.verdict == :impossible }
+    if not alone.has_fewest_retunes { are_all_fewest = false }
+  }
+
+  if are_all_fewest { expect whole.has_fewest_retunes }
 }

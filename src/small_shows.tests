@@ -256,3 +256,25 @@ fn can_be_spaced(show: Show, mics: [Size], taken: [Hz]) -> Bool {
       and can_be_spaced(show, mics[1..], taken + [channel])
   })
 }
+
+// Returns the microphones that scenes link to `mic`, directly or through others, in the show's
+// order.
+pub fn model_group(show: Show, mic: Size) -> List<Size> {
+  var linked = Set.of([mic])
+  for _ in show.scenes {
+    for scene in show.scenes {
+      if scene.live.any(other => linked.has(other)) { linked.extend(scene.live) }
+    }
+  }
+
+  linked.keys().sorted()
+}
+
+// Returns the show that's left when the other microphones are struck out. Their scenes stay, empty.
+pub fn with_only(show: Show, mics: [Size]) -> Show {
+  scenes = show.scenes.map(scene => {
+    Scene { name: scene.name, live: scene.live.filter_map(mic => mics.find(mic)) }
+  })
+
+  Show { ..show, mics: mics.map(mic => copy show.mics[mic]), scenes }
+}
