@@ -13,12 +13,13 @@ None.
 6. I'm told that no clean plan exists only if that's so, and that stays proved.
 7. A listed spare has a note exactly when it's less than the direct distance from another
    microphone's setting.
-8. I'm told that the retunes are the fewest only if no clean plan has fewer.
+8. I'm told that the retunes are the fewest only if no clean plan has fewer, and that stays proved.
 9. The retunes that are listed are exactly the microphones whose settings differ from today's.
 10. A clean page, given back with its unchanged show, retunes nothing, unless a `now` line overrides it.
 11. Every pack that the page calls kept is on today's setting.
 12. Keeping a pack never hides a clash that it's in.
 13. Keeping a pack is never more harmful than giving it only that channel.
+14. Microphones outside a group never add to its harm or, at equal harm, to its retunes.
 
 ## Other rules
 - Every combination up to the third order is checked, and the fifth-order 3a-2b. The default
@@ -44,6 +45,9 @@ None.
 - Microphones that are never live together may share a channel. The plan moves them apart where a
   free channel allows, and prints a note for those that still share. With today's settings, it moves
   only one that's new or is being retuned anyway.
+- Moving two groups apart changes neither's harm or retunes, even for the better, since more
+  microphones could then take that away. So one that's in a clash isn't moved for this. With today's
+  settings, nor is one whose move would give another a free channel or a way back. They get the note.
 - A microphone that's in no scene gets a setting and a note. A scene may be empty.
 - Spares are at least the direct distance from their microphone's setting and from each other.
 - A unit's steps count up from the low end of its range, and the high end needn't be on a step.
@@ -61,8 +65,8 @@ None.
 ## Other rules, with today's settings
 - They come from `now` lines, and for the other microphones from the page that `--from` names. One
   with neither is new, and costs nothing. One whose old setting isn't allowed counts as a retune.
-- A run may take twice the time that its effort allows, even if it was instant without them. A very
-  large show may take some seconds more, even at `--effort 0`.
+- Each group may take twice the time that the effort allows, even if it was instant without them. A
+  very large show may take some seconds more, even at `--effort 0`.
 - Clean comes first, then less harm, and then fewer retunes. A clash that's in several scenes does no
   more harm than if it were in one.
 - The plan is clean if the same effort finds a clean plan without them, and is never more harmful than
@@ -85,7 +89,7 @@ None.
   channel, and the rules above on what it finds are about that show. So a kept microphone may be left
   in a clash although it has a spare.
 - Ruling out a clean plan, or one with fewer retunes, that moves a kept microphone takes a second
-  search, within the same time. At the default effort it's exact for up to six microphones of ten
+  search, within its group's time. At the default effort it's exact for up to six microphones of ten
   channels each.
 - A name that's twice on one `keep` line is already kept. `keep: 1,2` lists two names, as in a scene,
   but its comment may be anything, as on a `mic` line.

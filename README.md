@@ -7,7 +7,7 @@ scene. It prints the settings, spare channels, and the equation behind any clash
     stet release -o out/mics
     out/mics examples/musical.show
 
-`--effort N` searches for longer (10 by default, or about five seconds on a crowded show), and
+`--effort N` searches for longer (10 by default, or about five seconds on each crowded group), and
 `--spares N` lists up to N spares for each microphone (3 by default). `--from FILE` starts from a page
 that it printed earlier. The exit code is 0 for a clean plan, 1 if clashes remain, 2 for a mistake in
 the show, that page or the command, and 3 if output was lost.
@@ -56,6 +56,13 @@ other live microphone. A `distance` line changes one, and `0 kHz` turns its chec
 | `a-b`, `2a`, `3a` | ghosts that matter when VHF and UHF units are mixed | 50 kHz |
 
 A negative result counts as its opposite, and so `a+b`, `2a+b` and `a+b+c` are covered too.
+
+## Groups
+
+Microphones are a group if scenes link them, directly or through others. Each group comes out as well
+as in a show of its own, at the same effort, and each may take the time that the effort allows.
+Microphones outside a group never add to its harm or, at equal harm, to its retunes. Shared channels
+are still moved apart, or noted, across groups.
 
 ## Spares
 

@@ -70,6 +70,41 @@ pub fn settle(show: Show, edit solver: Solver, edit settings: List<Hz>) {
   }
 }
 
+// Moves apart the microphones of groups that were planned separately. No group's harm or retunes
+// may depend on the others, even by luck. So this moves none that's in a clash, and with today's
+// settings, none that would leave another to be settled again.
+pub fn separate_groups(show: Show, edit settings: List<Hz>) {
+  proved require show.allows_all(settings)
+  claim show.allows_all(settings)
+  claim if show.is_tuned_to(old settings) { settings == old settings }
+
+  moved = retunes.moved_mics(show, settings)
+  if moved.is_empty() { return }
+
+  var solver = Solver(show)
+  everyone = show.mic_ids()
+  is_clear = everyone.map(mic => solver.free_channels(mic, everyone, settings).has(settings[mic]))
+
+  // These would take a better channel if one came free.
+  watched = everyone.filter(mic => {
+    show.has_today() and (not is_clear[mic] or (moved.has(mic) and show.home(mic) is not none))
+  })
+
+  // This ends, since nothing comes close to one that has moved.
+  var has_moved = true
+  while has_moved {
+    has_moved = false
+    for mic in moved.filter(mic => is_clear[mic]) {
+      var tried = copy settings
+      tried[mic] = sharing.own_channel(show, edit solver, settings, mic) else continue
+      affected = watched.filter(other => show.are_live_together(mic, other))
+      if affected.all(other => better_channel(show, edit solver, tried, other) is none) {
+        (settings, has_moved) = (tried, true)
+      }
+    }
+  }
+}
+
 fn better_channel(show: Show, edit solver: Solver, settings: [Hz], mic: MicId) -> Hz? {
   proved require solver.show == show, show.allows_all(settings), mic < settings.size
   claim solver.show == show

@@ -58,15 +58,6 @@ pub proof fn pinning_is_exact(pinned: Show, show: Show) {
   }
 }
 
-pub proof fn pinning_adds_no_room(pinned: Show, show: Show) {
-  require is_pinned(pinned, show), show.knows_every_live_mic()
-  claim if pinned.has_room_in_every_scene() { show.has_room_in_every_scene() }
-
-  prove every a: MicId, b: MicId, c: MicId {
-    if a <= b <= c < show.mics.size and pinned.has_room_for(a, b, c) { show.has_room_for(a, b, c) }
-  }
-}
-
 fn pinned_mic(mic: Mic) -> Mic {
   if not mic.is_kept() { return mic }
   today = mic.today else panic("a new microphone can't be kept")

@@ -7,6 +7,7 @@ import ./fewest
 import ./frequency { Hz }
 import ./harm
 import ./keeping
+import ./linking
 import ./retunes
 import ./room
 import ./sharing
@@ -129,34 +130,28 @@ pub fn make(show: Show, work: Size, spare_count: Size) -> Plan {
   claim stop_for_forbidden_setting never called
   claim spares.stop_for_unsafe_spare never called
 
-  (kept, pinned) = (keeping.kept_mics(show), keeping.pinned(show))
-  proof keeping.pinning_is_exact(pinned, show)
-  proof keeping.pinning_adds_no_room(pinned, show)
-  proposal = propose(pinned, work)
-  settings = proposal.settings
+  answer = plan_groups(show, work)
+  settings = answer.settings
   if not are_allowed(show, settings) { stop_for_forbidden_setting() }
 
-  // The spares, and what's said of all plans, go by every channel that a kept microphone has.
-  var solver = Solver(show)
   found = show.scenes.map(scene => clashes.among(scene.live, settings, show.distances))
   proof room.a_clean_plan_needs_room(show, settings)
   verdict: Verdict = if found.all(in_scene => in_scene.is_empty()) {
     :clean
-  } else if not proposal.is_hopeless and room.is_enough(pinned) {
-    // Without this step, the claim about room needs a long search.
-    prove show.has_room_in_every_scene()
-    :not_found
-  } else if kept.is_empty() or rules_out_clean_plans(show, edit solver, work) {
+  } else if answer.of_all.is_hopeless or not room.is_enough(show) {
     :impossible
-  } else {
+  } else if answer.as_kept.is_hopeless {
     :impossible_as_kept
+  } else {
+    :not_found
   }
 
   count = retunes.count(show, settings)
-  has_fewest_as_kept = verdict is :clean and count <= proposal.least_retunes
-  has_fewest_retunes =
-    has_fewest_as_kept and (kept.is_empty() or rules_out_fewer(show, edit solver, work, count))
+  has_fewest_retunes = verdict is :clean and count <= answer.of_all.least_retunes
+  has_fewest_as_kept = verdict is :clean and count <= answer.as_kept.least_retunes
 
+  // The spares go by every channel that a kept microphone has.
+  var solver = Solver(show)
   offered =
     List.filled_by(settings.size, mic => spares.pick(show, edit solver, settings, mic, spare_count))
   Plan {
@@ -169,59 +164,114 @@ pub fn make(show: Show, work: Size, spare_count: Size) -> Plan {
   }
 }
 
-// Tries to show that moving the kept microphones wouldn't give a clean plan either. A sixth of the
-// work is what `from_today` leaves of twice the effort.
-fn rules_out_clean_plans(show: Show, edit solver: Solver, work: Size) -> Bool {
-  require show.knows_every_live_mic()
-  proved require solver.show == show
-  claim solver.show == show
-  claim result or show.has_room_in_every_scene()
-  claim every plan: List<Hz> { not (result and is_clean_plan(show, plan)) }
+// What's known of the clean plans: that there's none, or that none has fewer than `least_retunes`.
+type Bound { is_hopeless: Bool = false, least_retunes: Int = 0 }
 
-  not room.is_enough(show)
-    or backtrack.search(edit solver, exact_limit(show, work, work / 6)) is :impossible
+spec fn Bound.admits(self, show: Show, plan: [Hz]) -> Bool {
+  require plan.size == show.mics.size
+
+  not @is_hopeless and retunes.needed_for(show, plan) >= @least_retunes
 }
 
-// The same, for a clean plan with fewer than `count` retunes.
-fn rules_out_fewer(show: Show, edit solver: Solver, work: Size, count: Int) -> Bool {
-  require show.knows_every_live_mic()
-  proved require solver.show == show
-  claim solver.show == show
-  claim result or count > retunes.unavoidable(show)
-  claim every plan: List<Hz> {
-    if result and is_clean_plan(show, plan) { count <= retunes.needed_for(show, plan) }
+spec fn Bound.is_true_of(self, show: Show) -> Bool {
+  @least_retunes >= retunes.unavoidable(show) and every plan: List<Hz> {
+    if is_clean_plan(show, plan) { @admits(show, plan) }
   }
-
-  count <= retunes.count_unavoidable(show)
-    or count <= fewest.search(show, edit solver, exact_limit(show, work, work / 6)).at_least
 }
 
-// `is_hopeless` says that no plan is clean, and no clean plan has fewer than `least_retunes`.
-type Proposal { settings: List<Hz>, is_hopeless: Bool, least_retunes: Int }
+// Takes in what's known of one more group.
+fn Bound.add(edit self, other: Bound) {
+  @is_hopeless = @is_hopeless or other.is_hopeless
+  @least_retunes += other.least_retunes
+}
 
-spec fn Proposal.is_true_of(self, show: Show) -> Bool {
+// `of_all` is about every clean plan, and `as_kept` about those that leave the kept ones alone.
+type Answer { settings: List<Hz>, of_all: Bound = Bound {}, as_kept: Bound = Bound {} }
+
+spec fn Answer.is_true_of(self, show: Show) -> Bool {
   show.allows_all(@settings)
-    and @least_retunes >= retunes.unavoidable(show)
+    and keeping.is_obeyed(show, @settings)
+    and @of_all.least_retunes >= retunes.unavoidable(show)
+    and (@of_all == @as_kept or any mic in show.mics { mic.is_kept() })
     and every plan: List<Hz> {
       if is_clean_plan(show, plan) {
-        not @is_hopeless and retunes.needed_for(show, plan) >= @least_retunes
+        @of_all.admits(show, plan)
+          and (not keeping.is_obeyed(show, plan) or @as_kept.admits(show, plan))
+          and (not show.is_tuned_to(plan) or @settings == plan)
       }
     }
 }
 
-fn propose(show: Show, work: Size) -> Proposal {
-  require show.knows_every_live_mic()
+// Gives each group the whole of the work.
+fn plan_groups(show: Show, work: Size) -> Answer {
+  require show.knows_every_live_mic(), keeping.is_possible(show)
   claim result.is_true_of(show)
-  claim every today: List<Hz> {
-    if show.is_tuned_to(today) and is_clean_plan(show, today) { result.settings == today }
+
+  (numbers, has_today) = (linking.group_numbers(show), show.has_today())
+  var answer = Answer { settings: List.filled(show.mics.size, Hz(0)) }, waiting = show.mic_ids()
+  while not waiting.is_empty() {
+    number = numbers[waiting[0]]
+    group = waiting.filter(mic => numbers[mic] == number)
+    found = plan_group(linking.own_show(show, group), has_today, work)
+    for at, mic in group { answer.settings[mic] = found.settings[at] }
+    answer.of_all.add(found.of_all)
+    answer.as_kept.add(found.as_kept)
+    waiting.retain(mic => numbers[mic] != number)
   }
 
-  var solver = Solver(show)
-  if show.has_today() {
-    from_today(show, edit solver, work)
-  } else {
-    from_scratch(show, edit solver, work)
+  if Set.of(numbers).size > 1 {
+    harm.separate_groups(keeping.pinned(show), edit answer.settings)
   }
+
+  answer
+}
+
+// `show` is one group's own, and `has_today` is about the whole show.
+fn plan_group(show: Show, has_today: Bool, work: Size) -> Answer {
+  require show.knows_every_live_mic(), keeping.is_possible(show), has_today or not show.has_today()
+  claim result.is_true_of(show)
+
+  pinned = keeping.pinned(show)
+  proof keeping.pinning_is_exact(pinned, show)
+  var solver = Solver(pinned)
+  Proposal { settings, bound } = if has_today {
+    from_today(pinned, edit solver, work)
+  } else {
+    from_scratch(pinned, edit solver, work)
+  }
+
+  if keeping.kept_mics(show).is_empty() {
+    return Answer { settings, of_all: bound, as_kept: bound }
+  }
+
+  as_kept = Bound { ..bound, is_hopeless: bound.is_hopeless or not room.is_enough(pinned) }
+  Answer { of_all: if_kept_could_move(show, settings, as_kept, work), settings, as_kept }
+}
+
+// Tries to show that moving the kept microphones wouldn't give a clean plan either, or one with
+// fewer retunes than `settings`. A sixth of the work is what `from_today` leaves of twice the
+// effort.
+fn if_kept_could_move(show: Show, settings: [Hz], as_kept: Bound, work: Size) -> Bound {
+  require show.knows_every_live_mic(), settings.size == show.mics.size
+  claim result.is_true_of(show)
+
+  var solver = Solver(show), bound = Bound { least_retunes: retunes.count_unavoidable(show) }
+  limit = exact_limit(show, work, work / 6)
+  if as_kept.is_hopeless {
+    bound.is_hopeless =
+      not room.is_enough(show) or backtrack.search(edit solver, limit) is :impossible
+  } else if bound.least_retunes < retunes.count(show, settings) <= as_kept.least_retunes {
+    bound.least_retunes = fewest.search(show, edit solver, limit).at_least
+  }
+
+  bound
+}
+
+// What the searches make of a show in which the kept microphones are pinned.
+type Proposal { settings: List<Hz>, bound: Bound }
+
+spec fn Proposal.is_true_of(self, show: Show) -> Bool {
+  show.allows_all(@settings) and @bound.is_true_of(show)
 }
 
 // Takes no notice of today's settings, or of the work that the solver has already done.
@@ -242,7 +292,10 @@ fn from_scratch(show: Show, edit solver: Solver, work: Size) -> Proposal {
 
   // At no effort, nothing is tried that could rule out a clean plan.
   is_hopeless = outcome is :impossible or (work > 0 and fewest.has_stuck_clash(show, solver))
-  Proposal { settings, is_hopeless, least_retunes: retunes.count_unavoidable(show) }
+  Proposal {
+    settings,
+    bound: Bound { is_hopeless, least_retunes: retunes.count_unavoidable(show) },
+  }
 }
 
 // From the default effort up, a small show is searched to the end, however many scenes it has.
@@ -266,7 +319,10 @@ fn from_today(show: Show, edit solver: Solver, work: Size) -> Proposal {
   if exact.outcome is :clean(found) {
     var settings = found
     sharing.separate(show, edit solver, edit settings, retunes.moved_mics(show, found))
-    return Proposal { settings, is_hopeless: is_stuck, least_retunes: exact.at_least }
+    return Proposal {
+      settings,
+      bound: Bound { is_hopeless: is_stuck, least_retunes: exact.at_least },
+    }
   }
 
   // This is the very search that runs without today's settings, so they never cost a clean plan.
@@ -280,8 +336,8 @@ fn from_today(show: Show, edit solver: Solver, work: Size) -> Proposal {
 
   var settings = harm.least(show, plans)
   harm.settle(show, edit solver, edit settings)
-  is_hopeless = is_stuck or fresh.is_hopeless or exact.outcome is :impossible
-  Proposal { settings, is_hopeless, least_retunes: exact.at_least }
+  is_hopeless = is_stuck or fresh.bound.is_hopeless or exact.outcome is :impossible
+  Proposal { settings, bound: Bound { is_hopeless, least_retunes: exact.at_least } }
 }
 
 fn stop_for_forbidden_setting() -> never { panic("the search chose a channel that isn't allowed") }

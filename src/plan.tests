@@ -10,7 +10,7 @@ import ./small_shows {
   model_has_needless_retune, model_retunes, with_today, model_fewest_as_kept, model_free_channels,
   model_leaves_kept_alone, with_keeps,
 }
-import ./theater_shows { theater_show }
+import ./theater_shows { divided_show, theater_show }
 
 const even_trio = "permit: 600 to 700\nmic A: 606\nmic B: 607\nmic C: 608\n"
 
@@ -179,7 +179,7 @@ test "one that's set anyway gets a channel of its own" {
 }
 
 test "today's settings never make a plan worse, and no retune is needless" (seed: Int, work: u16) {
-  without = each(small_show(seed), theater_show(seed))
+  without = each(small_show(seed), theater_show(seed), divided_show(seed))
   drawn = with_today(without, seed)
   if not drawn.has_today() { return }
 
@@ -225,13 +225,15 @@ test "two slight direct clashes are less harm than one bad one" {
 }
 
 // Each pair clashes today, and one retune mends it. In a plan from scratch, both would move.
+// The host makes them all one group.
 fn clashing_pairs(count: Size) -> Text {
   pairs = List.filled_by(count, id => {
     mics = "mic A{id}: 601, 605, 609\nmic B{id}: 605, 609, 601"
-    "{mics}\nscene S{id}: A{id}, B{id}\nnow A{id}: 609\nnow B{id}: 609"
+    scenes = "scene S{id}: A{id}, B{id}\nscene T{id}: A{id}, Host"
+    "{mics}\n{scenes}\nnow A{id}: 609\nnow B{id}: 609"
   })
 
-  "permit: 600 to 700\n{pairs.join("\n")}"
+  "permit: 600 to 700\n{pairs.join("\n")}\nmic Host: 650"
 }
 
 test "too many retunes to try them all are still kept few, and not called the fewest" {
@@ -440,13 +442,6 @@ test "packs that are idle, or only have solos, don't cost the others their clean
   expect make(show_file.parse(text), 100_000_000, 0).verdict == :clean
 }
 
-// Each scene draws on every second microphone, so that there are several groups on the same bands.
-fn divided_show(seed: Int) -> Show {
-  var drawn = theater_show(seed)
-  for at in 0..drawn.scenes.size { drawn.scenes[at].live.retain(mic => mic % 2 == at % 2) }
-  drawn
-}
-
 test "each group comes out as well as in a show of its own" (seed: Int, work: u16) {
   plain = each(small_show(seed), divided_show(seed))
   drawn = each(plain, with_today(plain, seed), with_keeps(plain, seed))
@@ -455,11 +450,31 @@ test "each group comes out as well as in a show of its own" (seed: Int, work: u1
   for group in Set.of(drawn.mic_ids().map(mic => model_group(drawn, mic))) {
     own = with_only(drawn, group)
     (alone, together) = (make(own, work, 0), group.map(mic => whole.settings[mic]))
-    expect (model_harm(own, together), model_retunes(own, together))
-      <= (model_harm(own, alone.settings), model_retunes(own, alone.settings))
+    in_whole = (model_harm(own, together), model_retunes(own, together))
+    in_own = (model_harm(own, alone.settings), model_retunes(own, alone.settings))
+    expect in_whole <= in_own
+
+    // Nor is it luckier, or adding still more microphones could take that away.
+    if own.has_today() == drawn.has_today() { expect in_whole == in_own }
+
     if alone.verdict is :impossible { expect whole.verdict == :impossible }
     if not alone.has_fewest_retunes { are_all_fewest = false }
   }
 
   if are_all_fewest { expect whole.has_fewest_retunes }
+}
+
+test "a clean plan shares a channel only if there's no free one, even across groups" (seed: Int) {
+  drawn = divided_show(seed)
+  plan = make(drawn, 20_000, 0)
+  if plan.verdict is not :clean { return }
+
+  direct = drawn.distances.get(:direct)
+  for mic, setting in plan.settings {
+    others = plan.settings[..mic] + plan.settings[mic + 1..]
+    own = model_free_channels(drawn, plan.settings, mic)
+      .filter(channel => { others.all(other => (other - channel).abs() >= direct) })
+
+    expect own.is_empty() or own.has(setting)
+  }
 }

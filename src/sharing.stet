@@ -12,21 +12,27 @@ pub fn separate(show: Show, edit solver: Solver, edit settings: List<Hz>, movabl
   claim solver.show == show and show.allows_all(settings)
   claim if movable.is_empty() { settings == old settings }
 
-  spacing = show.distances.get(:direct)
-
   // One move may make room for another. This ends, since nothing comes close to one that has moved.
   var has_moved = true
   while has_moved {
     has_moved = false
     for mic in movable {
-      others = settings[..mic] + settings[mic + 1..]
-      if others.all(other => (other - settings[mic]).abs() >= spacing) { continue }
-
-      free = solver.free_channels(mic, show.mic_ids(), settings)
-      settings[mic] = free.farthest_from(others, spacing) else continue
+      settings[mic] = own_channel(show, edit solver, settings, mic) else continue
       has_moved = true
     }
   }
+}
+
+// If `mic` is close to another microphone, returns a free channel that's close to none.
+pub fn own_channel(show: Show, edit solver: Solver, settings: [Hz], mic: MicId) -> Hz? {
+  proved require solver.show == show, show.allows_all(settings), mic < settings.size
+  claim solver.show == show
+  claim if result is some(channel) { show.allows(mic, channel) }
+
+  spacing = show.distances.get(:direct)
+  others = settings[..mic] + settings[mic + 1..]
+  if others.all(other => (other - settings[mic]).abs() >= spacing) { return none }
+  solver.free_channels(mic, show.mic_ids(), settings).farthest_from(others, spacing)
 }
 
 // Returns the later microphones that are close to `mic`, and are never live with it.

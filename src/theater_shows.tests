@@ -66,6 +66,13 @@ pub fn theater_show(seed: Int) -> Show {
   Show { permitted, mics, scenes, distances }
 }
 
+// Each scene draws on every second microphone, so that there are several groups on the same bands.
+pub fn divided_show(seed: Int) -> Show {
+  var drawn = theater_show(seed)
+  for at in 0..drawn.scenes.size { drawn.scenes[at].live.retain(mic => mic % 2 == at % 2) }
+  drawn
+}
+
 // Writes a show's file, with its spelling and the order of its lines chosen by `seed`.
 pub fn typed(show: Show, seed: Int) -> Text {
   var typist = Typist { rng: random.stream(seed, 2) }
