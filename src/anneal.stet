@@ -76,10 +76,10 @@ pub fn search(show: Show, edit solver: Solver, work_limit: Int) -> List<Hz> {
   proved require solver.show == show
   claim solver.show == old solver.show and solver.show.allows_all(result)
 
-  work_per_round = useful_work(solver, work_limit) / rounds
+  (count, work_per_round) = split_into_rounds(solver, work_limit)
   var rng = random.new(1), best = cool(edit solver, work_per_round, edit rng)
-  for _ in 1..rounds {
-    if best.cost == 0 { break }
+  for round in 1..count {
+    if best.cost == 0 or (round >= rounds and solver.work > work_limit) { break }
     found = cool(edit solver, work_per_round, edit rng)
     if found.cost < best.cost { best = found }
   }
@@ -112,11 +112,8 @@ pub fn search_near_today(
     if show.home(mic) is some(home) { aim.homes[mic] = home }
   }
 
-  // A show with few possible plans gains more from new starts than from long rounds.
-  work = useful_work(solver, work_limit)
-  count = if work < work_limit - solver.work { 16 * rounds } else { rounds }
-
-  var rng = random.new(1), best = cool(edit solver, work / count, edit rng, aim: aim)
+  (count, work_per_round) = split_into_rounds(solver, work_limit)
+  var rng = random.new(1), best = cool(edit solver, work_per_round, edit rng, aim: aim)
   for round in 1..count {
     if aim.is_met_by(best) or solver.work > work_limit { break }
     from: List<Hz> = match round {
@@ -125,17 +122,21 @@ pub fn search_near_today(
       else => first_guess(edit solver, edit rng, Aim {}).settings
     }
 
-    found = cool(edit solver, work / count, edit rng, from, aim)
+    found = cool(edit solver, work_per_round, edit rng, from, aim)
     if found.is_better_than(best) { best = found }
   }
 
   best.settings
 }
 
-fn useful_work(solver: Solver, work_limit: Int) -> Int {
+// Returns how many rounds to run, and the work for each. A show with few possible plans gains more
+// from new starts than from long rounds.
+fn split_into_rounds(solver: Solver, work_limit: Int) -> (Int, Int) {
   var useful = most_work_per_plan
   for each in solver.usable { useful *= F64(each.count()) }
-  useful.to_int_clamped(0, max(work_limit - solver.work, 0))
+  work = useful.to_int_clamped(0, max(work_limit - solver.work, 0))
+  count = if work < work_limit - solver.work { 16 * rounds } else { rounds }
+  (count, work / count)
 }
 
 // Looks for settings that have no direct clash, whatever their ghosts.
