@@ -1,10 +1,12 @@
 // Makes a plan. The searches only propose settings, and what's said of them is decided here.
 
 import ./anneal
+import ./answers { Answer, Bound }
 import ./backtrack
 import ./clashes { Combination, is_clean_plan, keep_their_distances }
 import ./fewest
 import ./frequency { Hz }
+import ./groups { are_different }
 import ./harm
 import ./keeping
 import ./linking
@@ -164,44 +166,6 @@ pub fn make(show: Show, work: Size, spare_count: Size) -> Plan {
   }
 }
 
-// What's known of the clean plans: that there's none, or that none has fewer than `least_retunes`.
-type Bound { is_hopeless: Bool = false, least_retunes: Int = 0 }
-
-spec fn Bound.admits(self, show: Show, plan: [Hz]) -> Bool {
-  require plan.size == show.mics.size
-
-  not @is_hopeless and retunes.needed_for(show, plan) >= @least_retunes
-}
-
-spec fn Bound.is_true_of(self, show: Show) -> Bool {
-  @least_retunes >= retunes.unavoidable(show) and every plan: List<Hz> {
-    if is_clean_plan(show, plan) { @admits(show, plan) }
-  }
-}
-
-// Takes in what's known of one more group.
-fn Bound.add(edit self, other: Bound) {
-  @is_hopeless = @is_hopeless or other.is_hopeless
-  @least_retunes += other.least_retunes
-}
-
-// `of_all` is about every clean plan, and `as_kept` about those that leave the kept ones alone.
-type Answer { settings: List<Hz>, of_all: Bound = Bound {}, as_kept: Bound = Bound {} }
-
-spec fn Answer.is_true_of(self, show: Show) -> Bool {
-  show.allows_all(@settings)
-    and keeping.is_obeyed(show, @settings)
-    and @of_all.least_retunes >= retunes.unavoidable(show)
-    and (@of_all == @as_kept or any mic in show.mics { mic.is_kept() })
-    and every plan: List<Hz> {
-      if is_clean_plan(show, plan) {
-        @of_all.admits(show, plan)
-          and (not keeping.is_obeyed(show, plan) or @as_kept.admits(show, plan))
-          and (not show.is_tuned_to(plan) or @settings == plan)
-      }
-    }
-}
-
 // Gives each group the whole of the work.
 fn plan_groups(show: Show, work: Size) -> Answer {
   require show.knows_every_live_mic(), keeping.is_possible(show)
@@ -210,13 +174,17 @@ fn plan_groups(show: Show, work: Size) -> Answer {
   (numbers, has_today) = (linking.group_numbers(show), show.has_today())
   var answer = Answer { settings: List.filled(show.mics.size, Hz(0)) }, waiting = show.mic_ids()
   while not waiting.is_empty() {
+    invariant are_different(waiting) and answer.is_true_but_for(show, waiting)
+
     number = numbers[waiting[0]]
     group = waiting.filter(mic => numbers[mic] == number)
-    found = plan_group(linking.own_show(show, group), has_today, work)
-    for at, mic in group { answer.settings[mic] = found.settings[at] }
-    answer.of_all.add(found.of_all)
-    answer.as_kept.add(found.as_kept)
-    waiting.retain(mic => numbers[mic] != number)
+    rest = waiting.filter(mic => numbers[mic] != number)
+    own = linking.own_show(show, group)
+    found = plan_group(own, has_today, work)
+    spec before = answer
+    answer.add(group, found)
+    proof answers.groups_add_up(show, own, waiting, group, rest, before, found, answer)
+    waiting = rest
   }
 
   if Set.of(numbers).size > 1 {

@@ -15,6 +15,19 @@ pub spec fn unavoidable(show: Show) -> Int {
   show.mic_ids().count(mic => show.mics[mic].today is some(today) and not show.allows(mic, today))
 }
 
+// The same two counts, of just the microphones in `mics`.
+pub spec fn needed_among(show: Show, mics: [MicId], plan: [Hz]) -> Int {
+  require plan.size == show.mics.size, every mic in mics { mic < show.mics.size }
+
+  mics.count(mic => show.mics[mic].today is some(today) and today != plan[mic])
+}
+
+pub spec fn unavoidable_among(show: Show, mics: [MicId]) -> Int {
+  require every mic in mics { mic < show.mics.size }
+
+  mics.count(mic => show.mics[mic].today is some(today) and not show.allows(mic, today))
+}
+
 pub fn count(show: Show, settings: [Hz]) -> Int {
   require settings.size == show.mics.size
   claim result == needed_for(show, settings)
