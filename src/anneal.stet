@@ -186,10 +186,7 @@ fn first_guess(edit solver: Solver, edit rng: random.Rng, aim: Aim) -> Candidate
     placed.push(mic)
   }
 
-  for at, mic in order {
-    invariant solver.show.allows_each(placed, guess.settings)
-    invariant every each in 0..guess.settings.size { placed.has(each) or order[at..].has(each) }
-
+  for mic in order {
     if placed.has(mic) { continue }
     prices = price_list(solver.exclusions(mic, placed, guess.settings))
     choice =

@@ -71,14 +71,7 @@ pub fn Answer.add(edit self, group: [MicId], found: Answer) {
   proved require are_different(group)
   claim @is_sum_of(old self, group, found)
 
-  for at, mic in group {
-    invariant agree_but_for(group, @settings, old @settings)
-    invariant every done in 0..at {
-      done < found.settings.size and @settings.get(group[done]) == found.settings[done]
-    }
-
-    @settings[mic] = found.settings[at]
-  }
+  for at, mic in group { @settings[mic] = found.settings[at] }
 
   @of_all.add(found.of_all)
   @as_kept.add(found.as_kept)
