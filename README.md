@@ -7,7 +7,7 @@ scene. It prints the settings, spare channels, and the equation behind any clash
     stet release -o out/mics
     out/mics examples/musical.show
 
-`--effort N` searches for longer (10 by default, or about five seconds on each crowded group), and
+`--effort N` searches for longer (10 by default, or about five seconds for each crowded group), and
 `--spares N` lists up to N spares for each microphone (3 by default). `--from FILE` starts from a page
 that it printed earlier. The exit code is 0 for a clean plan, 1 if clashes remain, 2 for a mistake in
 the show, that page or the command, and 3 if output was lost.
@@ -213,6 +213,10 @@ of memory on a huge show.
   shows are checked against clashes that are counted separately.
 - Planning around kept microphones, and finding their spares. On small generated shows, trying every
   plan also checks that the default effort tells whether moving a kept one would help.
+- The count of harm, which is compared with one that's worked out separately.
+- That each group comes out as well as in a show of its own, that keeping a pack is no more harmful
+  than giving it only that channel, and that a clash among packs that can't move changes no other
+  setting. Generated shows are planned both ways and compared.
 
 Nothing promises that a plan with clashes is the best possible. It may have more clashes than it
-needs, even direct ones, and many more retunes. REVIEWS.md has examples.
+needs, even direct ones, and more retunes.

@@ -45,6 +45,7 @@ even_settings() { awk '/^M[0-9]*[02468] / { print $1, $2 }' "$1"; }
 
 try 0 32 1 32 '606 to 694' '25 kHz'
 try 0 300 100 12 '606 to 694' '25 kHz'
+try 0 900 300 3 '606 to 694' '25 kHz'  # Each scene is a group.
 try 1 64 20 48 '606 to 694' '25 kHz'
 try 1 30 1 30 '863 to 865' '25 kHz'
 try 0 40 1 40 '0.000001 to 3000000' '0.001 kHz'
