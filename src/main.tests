@@ -1343,3 +1343,197 @@ test "a kept pack whose setting isn't permitted is refused" with scenarios {
       == refusal("mics: -: line 7: 'Ann' can't be kept, since 607.000 isn't permitted")
   })
 }
+
+test "distance lines change a check or turn it off" with scenarios {
+  with_tool(() => {
+    input = """
+      permit: 863 to 865
+      mic Ann: 863.1
+      mic Bo: 863.4
+      mic Cas: 863.7
+      scene Trio: Ann, Bo, Cas
+      distance direct: 0.3 MHz
+      distance 2a-b: 0 kHz
+      """
+
+    expect run_command("-", input: input) == CommandResult {
+      stdout: """
+        CLEAN: every checked combination keeps its distance in every scene.
+
+        Microphone  Set to (MHz)  Spares
+        Ann         863.100       -
+        Bo          863.400       -
+        Cas         863.700       -
+
+        Scene  Live  Result
+        Trio      3  clean
+
+        Distances (kHz): direct 300, 2a-b not checked, a+b-c 50, 3a-2b 50, a-b 50, 2a 50, 3a 50
+
+        """,
+    }
+  })
+}
+
+test "frequencies aren't rounded, and a scene with a semicolon gets its own line" with scenarios {
+  with_tool(() => {
+    input = """
+      permit: 174 to 216, 606 to 614
+      mic Ann: 606
+      mic Bo: 607
+      mic Cas: 609.0125
+      mic Dee: 203.01
+      scene Trio: Ann, Bo, Cas
+      scene Dawn; Dusk: Cas, Dee
+      scene Bows: Dee, Cas
+      """
+
+    expect run_command("-", input: input) == CommandResult {
+      exit_code: 1,
+      stdout: """
+        NOT CLEAN: no clean plan exists with these channels, ranges and scenes.
+
+        Microphone  Set to (MHz)  Spares
+        Ann         606.000       -
+        Bo          607.000       -
+        Cas         609.0125      -
+        Dee         203.010       -
+
+        Scene       Live  Result
+        Trio           3  1 clash
+        Dawn; Dusk     2  1 clash
+        Bows           2  1 clash
+
+        2 clashes, with frequencies in MHz:
+          3 × Bo (607.000) - 2 × Ann (606.000) = 609.000
+            is 12.5 kHz from Cas (609.0125) and needs 50 kHz, in Trio
+          3 × Dee (203.010) = 609.030
+            is 17.5 kHz from Cas (609.0125) and needs 50 kHz, in:
+              Dawn; Dusk
+              Bows
+
+        {distances}
+        """,
+    }
+  })
+}
+
+test "steps count from a range's low end, and a scene may be empty" with scenarios {
+  with_tool(() => {
+    input = """
+      permit: 863 to 865
+      mic Ann: 862.9 to 870 step 400 kHz
+      now Ann: 863.3
+      scene Solo: Ann
+      scene Interval:
+      """
+
+    expect run_command("--spares 2 -", input: input) == CommandResult {
+      stdout: """
+        CLEAN: every checked combination keeps its distance in every scene.
+
+        Microphone  Set to (MHz)  Spares
+        Ann         863.300       864.100  864.900
+        A spare is clear only while every other microphone stays on its setting.
+
+        Retunes: 0, the fewest for a clean plan.
+
+        Scene     Live  Result
+        Solo         1  clean
+        Interval     0  clean
+
+        {distances}
+        """,
+    }
+  })
+}
+
+test "a page says when fewer retunes would take moving a kept pack" with scenarios {
+  with_tool(() => {
+    input = """
+      permit: 606 to 614
+      mic Ann: 606, 612.3
+      mic Bo: 606.1, 608
+      mic Cas: 606.2, 610.5
+      scene One: Ann, Bo
+      scene Two: Ann, Cas
+      now Ann: 606
+      now Bo: 606.1
+      now Cas: 606.2
+      keep: Ann
+      """
+
+    expect run_command("--spares 0 -", input: input) == CommandResult {
+      stdout: """
+        CLEAN: every checked combination keeps its distance in every scene.
+
+        Microphone  Set to (MHz)  Spares
+        Ann         606.000       -
+        Bo          608.000       -
+        Cas         610.500       -
+
+        Retunes: 2. It can't be fewer without moving a kept pack.
+          Bo: 606.100 to 608.000
+          Cas: 606.200 to 610.500
+        Kept: Ann
+
+        Scene  Live  Result
+        One       2  clean
+        Two       2  clean
+
+        {distances}
+        """,
+    }
+  })
+}
+
+test "at no effort, a ghost among one-channel packs doesn't rule out a clean plan" with scenarios {
+  with_tool(() => {
+    input = """
+      permit: 606 to 614
+      mic Ann: 606
+      mic Bo: 607
+      mic Cas: 609.025
+      scene Trio: Ann, Bo, Cas
+      """
+
+    expect run_command("--effort 0 -", input: input) == CommandResult {
+      exit_code: 1,
+      stdout: """
+        NOT CLEAN: no clean plan was found. A higher --effort might find one.
+
+        Microphone  Set to (MHz)  Spares
+        Ann         606.000       -
+        Bo          607.000       -
+        Cas         609.025       -
+
+        Scene  Live  Result
+        Trio      3  1 clash
+
+        1 clash, with frequencies in MHz:
+          3 × Bo (607.000) - 2 × Ann (606.000) = 609.000
+            is 25 kHz from Cas (609.025) and needs 50 kHz, in Trio
+
+        {distances}
+        """,
+    }
+  })
+}
+
+test "a decimal comma is refused" with scenarios {
+  with_tool(() => {
+    input = "permit: 863 to 865\nmic Ann: 863,100\nscene Solo: Ann\n"
+    expect run_command("-", input: input) == refusal(
+      "mics: -: line 2: write decimals with a point, and put a space after the commas in a list"
+    )
+  })
+}
+
+test "a microphone whose steps miss every permit is refused" with scenarios {
+  with_tool(() => {
+    input =
+      "permit: 863 to 865\nmic Ann: 863.1\nmic Bo: 862 to 870 step 4 MHz\nscene Duet: Ann, Bo\n"
+    expect run_command("-", input: input)
+      == refusal("mics: -: line 3: 'Bo' has no permitted channel")
+  })
+}
