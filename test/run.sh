@@ -1,6 +1,7 @@
 #!/bin/sh
 # Runs the built program on a show that needs a real search, and checks its exit codes.
 set -eu
+. "$(dirname "$0")/crowd.sh"
 
 expect_exit() {
   expected=$1
@@ -10,14 +11,7 @@ expect_exit() {
   [ "$code" = "$expected" ] || { echo "$*: exit code $code, not $expected: $(cat err)"; exit 1; }
 }
 
-# Writes a show with $1 microphones that are all live, in one 8 MHz TV channel.
-crowd() {
-  echo 'permit: 606 to 614'
-  seq "$1" | sed 's/.*/mic M&: 606 to 630 step 25 kHz/'
-  echo "scene Finale: $(seq "$1" | sed 's/^/M/' | paste -s -d , -)"
-}
-
-crowd 12 > tight.show
+crowd 12 '606 to 614' > tight.show
 expect_exit 0 "$PROGRAM" tight.show
 grep -q '^CLEAN' out
 
@@ -30,7 +24,7 @@ expect_exit 0 "$PROGRAM" --effort 0 --from tight.page moved.show
 grep -q '^Retunes: 1, the fewest' out
 
 # Too many to fit. The same show always gets the same plan, and none is a direct clash.
-crowd 16 > crowded.show
+crowd 16 '606 to 614' > crowded.show
 expect_exit 1 "$PROGRAM" --effort 1 crowded.show
 mv out first
 expect_exit 1 "$PROGRAM" --effort 1 - < crowded.show
@@ -45,12 +39,12 @@ expect_exit 1 "$PROGRAM" --effort 1 --from tight.page crowded.show
 cmp first out
 
 # The most that fit with no direct clash
-crowd 23 > packed.show
+crowd 23 '606 to 614' > packed.show
 expect_exit 1 "$PROGRAM" --effort 1 packed.show
 if grep 'needs 350 kHz' out; then exit 1; fi
 
 # Seven don't quite fit in 2 MHz. Given back, their page still has none under 175 kHz apart.
-crowd 7 | sed 's/606 to 6[13][04]/863 to 865/' > seven.show
+crowd 7 '863 to 865' '863 to 865' > seven.show
 expect_exit 1 "$PROGRAM" --effort 1 seven.show
 mv out seven.page
 expect_exit 1 "$PROGRAM" --effort 1 --from seven.page seven.show
