@@ -4,6 +4,7 @@
 import random
 import ./backtrack
 import ./channels { Channels, Run }
+import ./effort
 import ./equations { Exclusion }
 import ./frequency { Hz, Span }
 import ./harm
@@ -37,9 +38,6 @@ fn temperature_at(progress: F64) -> F64 {
 // A show with few possible plans stops early, since more moves would only repeat them.
 const most_work_per_plan = 10_000.0
 
-// However low the effort, avoiding a direct clash is worth this much, about a tenth of a second.
-const least_spacing_work = 10_000_000
-
 // `cost` is the sum of the clashes' penalties, leaving out those that are wholly among microphones
 // that can't move. `away` counts the microphones that have a home and aren't on it.
 type Candidate { settings: List<Hz>, cost: Int, away: Int = 0 }
@@ -72,7 +70,7 @@ fn Aim.away(self, mic: MicId, setting: Hz) -> Int {
 
 // Returns the cheapest plan that it meets by about the time that the solver's work reaches
 // `work_limit`. It takes one more round if that may get rid of the direct clashes.
-pub fn search(show: Show, edit solver: Solver, work_limit: Int) -> List<Hz> {
+pub fn search(show: Show, edit solver: Solver, work_limit: Size) -> List<Hz> {
   proved require solver.show == show
   claim solver.show == old solver.show and solver.show.allows_all(result)
 
@@ -85,7 +83,7 @@ pub fn search(show: Show, edit solver: Solver, work_limit: Int) -> List<Hz> {
   }
 
   // Making room for a microphone can take several moves at once, which a round won't find.
-  spacing_work = max(work_limit / 10, least_spacing_work)
+  spacing_work = effort.for_spacing_out(work_limit)
   if best.cost >= penalty(:direct) and spaced_out(show, spacing_work) is some(settings) {
     found = cool(edit solver, work_per_round, edit rng, from: settings)
     if found.cost < best.cost { best = found }
@@ -97,17 +95,11 @@ pub fn search(show: Show, edit solver: Solver, work_limit: Int) -> List<Hz> {
 // The same, but a microphone goes back to today's setting whenever that costs no more. One round
 // starts from today's settings, and one from `fresh`, in case that's far less harmful. No clean
 // plan retunes fewer than `least_away` of those that could stay.
-pub fn search_near_today(
-  show: Show,
-  edit solver: Solver,
-  work_limit: Int,
-  fresh: [Hz],
-  least_away: Int,
-) -> List<Hz> {
-  proved require solver.show == show, show.allows_all(fresh)
-  claim solver.show == old solver.show and solver.show.allows_all(result)
+pub fn search_near_today(show: Show, work_limit: Int, fresh: [Hz], least_away: Int) -> List<Hz> {
+  proved require show.allows_all(fresh)
+  claim show.allows_all(result)
 
-  var aim = Aim { least_away }
+  var solver = Solver(show), aim = Aim { least_away }
   for mic in solver.movable {
     if show.home(mic) is some(home) { aim.homes[mic] = home }
   }

@@ -70,7 +70,6 @@ test "with homes to go to, the running count of retunes is right too" (seed: Int
 
 test "near today's settings, it still picks only allowed channels" (seed: Int, work: u16) {
   small = with_today(small_show(seed), seed)
-  var solver = Solver(small)
-  found = search_near_today(small, edit solver, work, random_settings(small, seed ^ 1), 0)
+  found = search_near_today(small, work, random_settings(small, seed ^ 1), 0)
   for mic, setting in found { expect model_channels(small, mic).has(setting) }
 }

@@ -2,7 +2,6 @@
 // stay where they are, then those and any one more, then any two more, and so on.
 
 import ./backtrack { Outcome }
-import ./channels { Channels }
 import ./clashes { Combination, is_clean_plan }
 import ./frequency { Hz }
 import ./groups { agree_but_for, are_different }
@@ -216,16 +215,3 @@ fn Start.move_more(
 }
 
 const work_per_choice = 20
-
-// Says whether a show has up to six microphones of ten channels each, which is few enough to try
-// every plan.
-pub fn is_small(show: Show) -> Bool {
-  show.mics.size <= 6 and show.mic_ids().all(mic => has_at_most(show.usable_channels(mic), 10))
-}
-
-// A channel that's in several runs counts once.
-fn has_at_most(usable: Channels, most: Int) -> Bool {
-  if usable.runs.any(run => run.count() > most) { return false }
-  Set.of(usable.runs.flat_map(run => List.filled_by(run.count(), at => run.channel(at)))).size
-    <= most
-}

@@ -1,6 +1,7 @@
 import cli
 import io
 import system
+import ./effort
 import ./page_file
 import ./plan
 import ./report
@@ -25,13 +26,11 @@ import ./show_file { Mistake }
 data Options {
   show: cli.FileOrDash,
   from: cli.File?,  // a page that was printed earlier, to retune as few of its settings as possible
-  effort: u16 = 10,  // how long to search, at about half a second each
+  effort: u16 = effort.default_level,  // how long to search, at about half a second each
   spares: u8 = 3,  // the most spare channels to list for a microphone
 }
 
 Options is cli.Cli { show as "SHOW", from as "--from FILE" }
-
-const work_per_effort = 100_000_000
 
 fn main() -> u8 {
   options = cli.read<Options>("mics") catch e { return cli.report(e) }
@@ -51,7 +50,7 @@ fn main() -> u8 {
     return io.report(2, "mics: {options.show}: {explained(mistake)}")
   }
 
-  found = plan.make(show, Int(options.effort) * work_per_effort, options.spares)
+  found = plan.make(show, effort.work_at(options.effort), options.spares)
   io.write_stdout(report.write(show, found)) catch e {
     return io.report(3, "mics: the plan wasn't printed in full: {e.reason}")
   }

@@ -5,6 +5,7 @@ import ./anneal
 import ./answers { Answer, Bound }
 import ./backtrack
 import ./clashes { is_clean_plan }
+import ./effort
 import ./fewest
 import ./frequency { Hz }
 import ./groups { are_different }
@@ -53,11 +54,10 @@ fn plan_group(show: Show, has_today: Bool, work: Size) -> Answer {
 
   pinned = keeping.pinned(show)
   proof keeping.pinning_is_exact(pinned, show)
-  var solver = Solver(pinned)
   Proposal { settings, bound } = if has_today {
-    from_today(pinned, edit solver, work)
+    from_today(pinned, work)
   } else {
-    from_scratch(pinned, edit solver, work)
+    from_scratch(pinned, work)
   }
 
   if keeping.kept_mics(show).is_empty() {
@@ -69,15 +69,14 @@ fn plan_group(show: Show, has_today: Bool, work: Size) -> Answer {
 }
 
 // Tries to show that moving the kept microphones wouldn't give a clean plan either, or one with
-// fewer retunes than `settings`. A sixth of the work is what `from_today` leaves of twice the
-// effort.
+// fewer retunes than `settings`.
 fn if_kept_could_move(show: Show, settings: [Hz], as_kept: Bound, work: Size) -> Bound {
   require show.knows_every_live_mic(), settings.size == show.mics.size
   claim result.is_true_of(show)
 
   var solver = Solver(show)
   var bound = Bound { least_retunes: retunes.count_unavoidable(show) }
-  limit = exact_limit(show, work, work / 6)
+  limit = effort.for_moving_kept_mics(show, work)
   if as_kept.is_hopeless {
     bound.is_hopeless =
       not room.is_enough(show) or backtrack.search(edit solver, limit) is :impossible
@@ -95,14 +94,13 @@ spec fn Proposal.is_true_of(self, show: Show) -> Bool {
   show.allows_all(@settings) and @bound.is_true_of(show)
 }
 
-// Takes no notice of today's settings, or of the work that the solver has already done.
-fn from_scratch(show: Show, edit solver: Solver, work: Size) -> Proposal {
+// Takes no notice of today's settings.
+fn from_scratch(show: Show, work: Size) -> Proposal {
   require show.knows_every_live_mic()
-  proved require solver.show == show
-  claim solver.show == show and result.is_true_of(show)
+  claim result.is_true_of(show)
 
-  solver.work = 0
-  outcome = backtrack.search_movable(edit solver, work / 5)
+  var solver = Solver(show)
+  outcome = backtrack.search_movable(edit solver, effort.for_backtracking(work))
   var settings = if outcome is :clean(found) {
     found
   } else {
@@ -119,24 +117,16 @@ fn from_scratch(show: Show, edit solver: Solver, work: Size) -> Proposal {
   }
 }
 
-// From the default effort up, a small show is searched to the end, however many scenes it has.
-const work_to_finish_small_shows = 1_000_000_000
-
-// Returns the limit for an exact search, which is its `share` of the work unless it has to finish.
-fn exact_limit(show: Show, work: Size, share: Int) -> Int {
-  if work >= work_to_finish_small_shows and fewest.is_small(show) { Int.max_value() } else { share }
-}
-
-fn from_today(show: Show, edit solver: Solver, work: Size) -> Proposal {
+fn from_today(show: Show, work: Size) -> Proposal {
   require show.knows_every_live_mic()
-  proved require solver.show == show
-  claim solver.show == show and result.is_true_of(show)
+  claim result.is_true_of(show)
   claim every today: List<Hz> {
     if show.is_tuned_to(today) and is_clean_plan(show, today) { result.settings == today }
   }
 
+  var solver = Solver(show)
   is_stuck = fewest.has_stuck_clash(show, solver)
-  exact = fewest.search(show, edit solver, exact_limit(show, work, work / 3))
+  exact = fewest.search(show, edit solver, effort.for_fewest_retunes(show, work))
   if exact.outcome is :clean(found) {
     var settings = found
     sharing.separate(show, edit solver, edit settings, retunes.moved_mics(show, found))
@@ -147,11 +137,15 @@ fn from_today(show: Show, edit solver: Solver, work: Size) -> Proposal {
   }
 
   // This is the very search that runs without today's settings, so they never cost a clean plan.
-  fresh = from_scratch(show, edit solver, work)
+  fresh = from_scratch(show, work)
 
-  solver.work = 0
   least_away = exact.at_least - retunes.count_unavoidable(show)
-  near = anneal.search_near_today(show, edit solver, work / 2, fresh.settings, least_away)
+  near = anneal.search_near_today(
+    show,
+    effort.for_annealing_near_today(work),
+    fresh.settings,
+    least_away,
+  )
   var plans: List<List<Hz>> = [near, fresh.settings]
   if show.unchanged_plan() is some(today) { plans.push(today) }
 
