@@ -9,7 +9,15 @@ import ./retunes
 import ./show { MicId, Show }
 
 // What's known of the clean plans: that there's none, or that none has fewer than `least_retunes`.
+// A search returns its settings, and records in a Bound whatever it has ruled out.
 pub data Bound { is_hopeless: Bool = false, least_retunes: Int = 0 }
+
+// Returns what's known before any search.
+pub fn Bound.new(show: Show) -> Bound {
+  claim result.is_true_of(show)
+
+  Bound { least_retunes: retunes.count_unavoidable(show) }
+}
 
 spec fn Bound.admits(self, count: Int) -> Bool { not @is_hopeless and count >= @least_retunes }
 

@@ -1,6 +1,7 @@
 // Looks for the clean plan with the fewest retunes. It first sets only the microphones that can't
 // stay where they are, then those and any one more, then any two more, and so on.
 
+import ./answers { Bound }
 import ./backtrack { Outcome }
 import ./clashes { Combination, is_clean_plan }
 import ./frequency { Hz }
@@ -9,28 +10,20 @@ import ./retunes
 import ./show { MicId, Show }
 import ./solver { Solver }
 
-// No clean plan has fewer retunes than `at_least`, even if the search gave up.
-pub data Finding { outcome: Outcome, at_least: Int }
-
-// Gives up once the solver's work has passed `work_limit`, but not while it's trying plans that set
-// at most one microphone. Its plan may still have clashes that are wholly among microphones that
-// can't move.
-pub fn search(show: Show, edit solver: Solver, work_limit: Int) -> Finding {
+// Returns none if there's no clean plan, or if it gives up. Either way, `bound` gets what it has
+// ruled out. It gives up once the solver's work has passed `work_limit`, but not while it's trying
+// plans that set at most one microphone. Its plan may still have clashes that are wholly among
+// microphones that can't move.
+pub fn search(show: Show, edit solver: Solver, work_limit: Int, edit bound: Bound) -> List<Hz>? {
   require show.knows_every_live_mic()
-  proved require solver.show == show
-  claim solver.show == show
-  claim if result.outcome is :clean(settings) { show.allows_all(settings) }
-  claim result.at_least >= retunes.unavoidable(show)
-  claim every plan: List<Hz> {
-    if is_clean_plan(show, plan) {
-      result.outcome is not :impossible and retunes.needed_for(show, plan) >= result.at_least
-    }
-  }
+  proved require solver.show == show, bound.is_true_of(show)
+  claim solver.show == show and bound.is_true_of(show)
+  claim if result is some(settings) { show.allows_all(settings) }
 
   // Settings that are already clean are kept.
   claim every today: List<Hz> {
     if show.is_tuned_to(today) and is_clean_plan(show, today) {
-      result.outcome is :clean(settings) and settings == today
+      result is some(settings) and settings == today
     }
   }
 
@@ -69,10 +62,14 @@ pub fn search(show: Show, edit solver: Solver, work_limit: Int) -> Finding {
     limit = if moving.size + extra <= 1 { Int.max_value() } else { work_limit }
     start = Start { settings: copy settings, work_limit: limit }
     outcome = start.move_more(extra, moving, copy undecided, unsolved, edit solver)
-    if outcome is not :impossible { return Finding { outcome, at_least: unavoidable + extra } }
+    if outcome is :impossible { continue }
+
+    bound.least_retunes = unavoidable + extra
+    return if outcome is :clean(found) { found } else { none }
   }
 
-  Finding { outcome: :impossible, at_least: unavoidable }
+  bound.is_hopeless = true
+  none
 }
 
 spec fn count_moved(mics: [MicId], plan: [Hz], settings: [Hz]) -> Int {
@@ -111,11 +108,11 @@ spec fn are_unsolved(show: Show, found: [Combination], moving: [MicId], settings
 }
 
 // Says whether there's a clash that's wholly among microphones that can't move.
-pub fn has_stuck_clash(show: Show, solver: Solver) -> Bool {
+pub fn has_stuck_clash(show: Show) -> Bool {
   require show.knows_every_live_mic()
-  proved require solver.show == show
   claim every plan: List<Hz> { not (result and is_clean_plan(show, plan)) }
 
+  solver = Solver(show)
   not clashes_without(show, solver.movable, solver.lowest).is_empty()
 }
 

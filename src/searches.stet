@@ -54,18 +54,68 @@ fn plan_group(show: Show, has_today: Bool, work: Size) -> Answer {
 
   pinned = keeping.pinned(show)
   proof keeping.pinning_is_exact(pinned, show)
-  Proposal { settings, bound } = if has_today {
-    from_today(pinned, work)
+  var as_kept = Bound(pinned)
+  settings = if has_today {
+    from_today(pinned, work, edit as_kept)
   } else {
-    from_scratch(pinned, work)
+    from_scratch(pinned, work, edit as_kept)
   }
 
-  if keeping.kept_mics(show).is_empty() {
-    return Answer { settings, of_all: bound, as_kept: bound }
-  }
+  // The searches overlook a clash that's wholly among microphones that can't move. From scratch at
+  // no effort it isn't looked for here either, so that page may still suggest a higher --effort.
+  if (has_today or work > 0) and fewest.has_stuck_clash(pinned) { as_kept.is_hopeless = true }
 
-  as_kept = Bound { ..bound, is_hopeless: bound.is_hopeless or not room.is_enough(pinned) }
+  if keeping.kept_mics(show).is_empty() { return Answer { settings, of_all: as_kept, as_kept } }
+
+  as_kept.is_hopeless = as_kept.is_hopeless or not room.is_enough(pinned)
   Answer { of_all: if_kept_could_move(show, settings, as_kept, work), settings, as_kept }
+}
+
+// Takes no notice of today's settings.
+fn from_scratch(show: Show, work: Size, edit bound: Bound) -> List<Hz> {
+  proved require bound.is_true_of(show)
+  claim show.allows_all(result) and bound.is_true_of(show)
+
+  var solver = Solver(show)
+  outcome = backtrack.search_movable(edit solver, effort.for_backtracking(work))
+  if outcome is :impossible { bound.is_hopeless = true }
+  var settings = if outcome is :clean(found) {
+    found
+  } else {
+    anneal.search(show, edit solver, work)
+  }
+
+  sharing.separate(show, edit solver, edit settings, show.mic_ids())
+  settings
+}
+
+fn from_today(show: Show, work: Size, edit bound: Bound) -> List<Hz> {
+  require show.knows_every_live_mic()
+  proved require bound.is_true_of(show)
+  claim show.allows_all(result) and bound.is_true_of(show)
+  claim every today: List<Hz> {
+    if show.is_tuned_to(today) and is_clean_plan(show, today) { result == today }
+  }
+
+  var solver = Solver(show)
+  limit = effort.for_fewest_retunes(show, work)
+  if fewest.search(show, edit solver, limit, edit bound) is some(found) {
+    var settings = found
+    sharing.separate(show, edit solver, edit settings, retunes.moved_mics(show, found))
+    return settings
+  }
+
+  // This is the very search that runs without today's settings, so they never cost a clean plan.
+  fresh = from_scratch(show, work, edit bound)
+
+  least_away = bound.least_retunes - retunes.count_unavoidable(show)
+  near = anneal.search_near_today(show, effort.for_annealing_near_today(work), fresh, least_away)
+  var plans: List<List<Hz>> = [near, fresh]
+  if show.unchanged_plan() is some(today) { plans.push(today) }
+
+  var settings = harm.least(show, plans)
+  harm.settle(show, edit solver, edit settings)
+  settings
 }
 
 // Tries to show that moving the kept microphones wouldn't give a clean plan either, or one with
@@ -74,83 +124,14 @@ fn if_kept_could_move(show: Show, settings: [Hz], as_kept: Bound, work: Size) ->
   require show.knows_every_live_mic(), settings.size == show.mics.size
   claim result.is_true_of(show)
 
-  var solver = Solver(show)
-  var bound = Bound { least_retunes: retunes.count_unavoidable(show) }
+  var solver = Solver(show), bound = Bound(show)
   limit = effort.for_moving_kept_mics(show, work)
   if as_kept.is_hopeless {
     bound.is_hopeless =
       not room.is_enough(show) or backtrack.search(edit solver, limit) is :impossible
   } else if bound.least_retunes < retunes.count(show, settings) <= as_kept.least_retunes {
-    bound.least_retunes = fewest.search(show, edit solver, limit).at_least
+    _ = fewest.search(show, edit solver, limit, edit bound)
   }
 
   bound
-}
-
-// What the searches make of a show in which the kept microphones are pinned.
-type Proposal { settings: List<Hz>, bound: Bound }
-
-spec fn Proposal.is_true_of(self, show: Show) -> Bool {
-  show.allows_all(@settings) and @bound.is_true_of(show)
-}
-
-// Takes no notice of today's settings.
-fn from_scratch(show: Show, work: Size) -> Proposal {
-  require show.knows_every_live_mic()
-  claim result.is_true_of(show)
-
-  var solver = Solver(show)
-  outcome = backtrack.search_movable(edit solver, effort.for_backtracking(work))
-  var settings = if outcome is :clean(found) {
-    found
-  } else {
-    anneal.search(show, edit solver, work)
-  }
-
-  sharing.separate(show, edit solver, edit settings, show.mic_ids())
-
-  // At no effort, nothing is tried that could rule out a clean plan.
-  is_hopeless = outcome is :impossible or (work > 0 and fewest.has_stuck_clash(show, solver))
-  Proposal {
-    settings,
-    bound: Bound { is_hopeless, least_retunes: retunes.count_unavoidable(show) },
-  }
-}
-
-fn from_today(show: Show, work: Size) -> Proposal {
-  require show.knows_every_live_mic()
-  claim result.is_true_of(show)
-  claim every today: List<Hz> {
-    if show.is_tuned_to(today) and is_clean_plan(show, today) { result.settings == today }
-  }
-
-  var solver = Solver(show)
-  is_stuck = fewest.has_stuck_clash(show, solver)
-  exact = fewest.search(show, edit solver, effort.for_fewest_retunes(show, work))
-  if exact.outcome is :clean(found) {
-    var settings = found
-    sharing.separate(show, edit solver, edit settings, retunes.moved_mics(show, found))
-    return Proposal {
-      settings,
-      bound: Bound { is_hopeless: is_stuck, least_retunes: exact.at_least },
-    }
-  }
-
-  // This is the very search that runs without today's settings, so they never cost a clean plan.
-  fresh = from_scratch(show, work)
-
-  least_away = exact.at_least - retunes.count_unavoidable(show)
-  near = anneal.search_near_today(
-    show,
-    effort.for_annealing_near_today(work),
-    fresh.settings,
-    least_away,
-  )
-  var plans: List<List<Hz>> = [near, fresh.settings]
-  if show.unchanged_plan() is some(today) { plans.push(today) }
-
-  var settings = harm.least(show, plans)
-  harm.settle(show, edit solver, edit settings)
-  is_hopeless = is_stuck or fresh.bound.is_hopeless or exact.outcome is :impossible
-  Proposal { settings, bound: Bound { is_hopeless, least_retunes: exact.at_least } }
 }
