@@ -2,9 +2,9 @@
 
 import ./clashes { is_clean_plan }
 import ./frequency { Hz }
-import ./groups { agree_but_for, are_different }
 import ./keeping
 import ./linking
+import ./mic_lists { agree_but_for, are_different }
 import ./retunes
 import ./show { MicId, Show }
 

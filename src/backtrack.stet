@@ -5,8 +5,9 @@
 import ./channels { Channels }
 import ./clashes { is_clean_plan }
 import ./equations { Exclusion }
+import ./fitting { clean_plan_fits, clean_plan_fits_all }
 import ./frequency { Hz }
-import ./groups { agree_but_for, agree_on, are_different, clean_plan_fits, clean_plan_fits_all }
+import ./mic_lists { agree_but_for, agree_on, are_different }
 import ./show { MicId, Show }
 import ./solver { Solver }
 

@@ -5,7 +5,7 @@ import ./answers { Bound }
 import ./backtrack { Outcome }
 import ./clashes { Combination, is_clean_plan }
 import ./frequency { Hz }
-import ./groups { agree_but_for, are_different }
+import ./mic_lists { agree_but_for, are_different }
 import ./retunes
 import ./show { MicId, Show }
 import ./solver { Solver }

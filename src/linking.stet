@@ -4,7 +4,7 @@
 import graph
 import ./clashes { is_clean_plan, keep_their_distances }
 import ./frequency { Hz }
-import ./groups { are_different }
+import ./mic_lists { are_different }
 import ./mix { Distances }
 import ./retunes
 import ./show { MicId, Scene, Show }

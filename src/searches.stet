@@ -8,10 +8,10 @@ import ./clashes { is_clean_plan }
 import ./effort
 import ./fewest
 import ./frequency { Hz }
-import ./groups { are_different }
 import ./harm
 import ./keeping
 import ./linking
+import ./mic_lists { are_different }
 import ./retunes
 import ./room
 import ./sharing

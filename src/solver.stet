@@ -2,8 +2,9 @@
 
 import ./channels { Channels }
 import ./equations { Equations, Exclusion, rule_out }
+import ./fitting { fits, fits_newest, fits_trio }
 import ./frequency { Hz, Span }
-import ./groups { are_different, fits, fits_newest, fits_trio }
+import ./mic_lists { are_different }
 import ./show { MicId, Show }
 
 pub type Solver {

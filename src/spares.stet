@@ -1,8 +1,8 @@
 // Picks the channels that a microphone can fall back on.
 
 import ./clashes { Combination, is_clean_plan }
+import ./fitting { fits, what_fits_is_in_no_clash }
 import ./frequency { Hz }
-import ./groups { fits, what_fits_is_in_no_clash }
 import ./show { MicId, Show }
 import ./solver { Solver }
 

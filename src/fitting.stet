@@ -1,21 +1,23 @@
-// The search sets one microphone at a time, and looks at the groups of two, three and four that it
+// The search sets one microphone at a time, and looks at the pairs, trios and fours that it
 // completes. This module is only for proofs, and ties that view to what "clean" means.
 
 import ./clashes {
   Combination, four_are_clear, is_clean_plan, keep_their_distances, three_are_clear, two_are_clear,
 }
 import ./frequency { Hz }
+import ./mic_lists { agree_on, are_different }
 import ./mix { Distances }
 import ./show { MicId, Show }
 
-// Says whether `mic`, on the frequency x, is clear in every group that it forms with `others`.
+// Says whether `mic`, on the frequency x, is clear in every pair, trio and four that it forms with
+// `others`.
 pub spec fn fits(show: Show, mic: MicId, x: Hz, others: [MicId], f: [Hz]) -> Bool {
   require show.allows_each(others, f)
 
   every at in 0..others.size { fits_newest(show, mic, x, others[at], others[..at], f) }
 }
 
-// The same, for just the groups that have `newest`, and any of `earlier`.
+// The same, for just those that have `newest`, and any of `earlier`.
 pub spec fn fits_newest(
   show: Show,
   mic: MicId,
@@ -33,7 +35,7 @@ pub spec fn fits_newest(
     }
 }
 
-// The same, for just the groups that have both p and q.
+// The same, for just those that have both p and q.
 pub spec fn fits_trio(
   show: Show,
   mic: MicId,
@@ -49,22 +51,6 @@ pub spec fn fits_trio(
     and every r in earlier {
       not show.has_together(mic, p, q, r) or four_are_clear(x, f[p], f[q], f[r], show.distances)
     }
-}
-
-pub spec fn are_different(mics: [MicId]) -> Bool {
-  every later in 0..mics.size {
-    every at in 0..later { mics[at] != mics[later] }
-  }
-}
-
-// Says whether two plans give each of `mics` the same setting.
-pub spec fn agree_on(mics: [MicId], f: [Hz], g: [Hz]) -> Bool {
-  f.size == g.size and every mic in mics { mic < f.size and f[mic] == g[mic] }
-}
-
-// Says whether two plans differ only for the microphones in `moving`.
-pub spec fn agree_but_for(moving: [MicId], f: [Hz], g: [Hz]) -> Bool {
-  f.size == g.size and every mic in 0..f.size { moving.has(mic) or f[mic] == g[mic] }
 }
 
 // A clean plan is never ruled out by some of its own settings.
@@ -86,11 +72,11 @@ pub proof fn clean_plan_fits(
   prove every scene in show.scenes {
     every q in [newest] + earlier {
       every r in [newest] + earlier {
-        groups_are_clear(scene.live, mic, newest, q, r, plan, show.distances)
+        are_clear_together(scene.live, mic, newest, q, r, plan, show.distances)
       }
     }
   } by {
-    clean_scene_has_clear_groups(scene.live, mic, newest, q, r, plan, show.distances)
+    a_clean_scene_is_clear(scene.live, mic, newest, q, r, plan, show.distances)
   }
 }
 
@@ -106,7 +92,7 @@ pub proof fn clean_plan_fits_all(show: Show, plan: [Hz], mic: MicId, others: [Mi
   }
 }
 
-spec fn groups_are_clear(
+spec fn are_clear_together(
   live: [MicId],
   m: MicId,
   p: MicId,
@@ -125,7 +111,7 @@ spec fn groups_are_clear(
     and (not is_four or four_are_clear(f[m], f[p], f[q], f[r], d))
 }
 
-proof fn clean_scene_has_clear_groups(
+proof fn a_clean_scene_is_clear(
   live: [MicId],
   m: MicId,
   p: MicId,
@@ -135,7 +121,7 @@ proof fn clean_scene_has_clear_groups(
   d: Distances,
 ) {
   require keep_their_distances(live, f, d), m < f.size, p < f.size, q < f.size, r < f.size
-  claim groups_are_clear(live, m, p, q, r, f, d)
+  claim are_clear_together(live, m, p, q, r, f, d)
 }
 
 // A microphone that fits with all the others is in no clash. `plan` has it on its new frequency.
@@ -153,11 +139,11 @@ pub proof fn what_fits_is_in_no_clash(
 
   if x.involves(mic) and x.is_among(live) {
     // The microphone is in one of four roles.
-    fit_groups_are_clear(show, live, mic, x.a, x.b, x.c, others, f, plan)
-    fit_groups_are_clear(show, live, mic, x.victim, x.b, x.c, others, f, plan)
-    fit_groups_are_clear(show, live, mic, x.victim, x.a, x.c, others, f, plan)
-    fit_groups_are_clear(show, live, mic, x.victim, x.a, x.b, others, f, plan)
-    clear_groups_have_no_clash(live, mic, x, plan, show.distances)
+    what_fits_is_clear(show, live, mic, x.a, x.b, x.c, others, f, plan)
+    what_fits_is_clear(show, live, mic, x.victim, x.b, x.c, others, f, plan)
+    what_fits_is_clear(show, live, mic, x.victim, x.a, x.c, others, f, plan)
+    what_fits_is_clear(show, live, mic, x.victim, x.a, x.b, others, f, plan)
+    what_is_clear_is_no_clash(live, mic, x, plan, show.distances)
   }
 }
 
@@ -177,7 +163,7 @@ spec fn fits_in_scene(
     and every each in live { each == mic or others.has(each) }
 }
 
-proof fn clear_groups_have_no_clash(
+proof fn what_is_clear_is_no_clash(
   live: [MicId],
   mic: MicId,
   x: Combination,
@@ -190,14 +176,14 @@ proof fn clear_groups_have_no_clash(
     x.b < f.size,
     x.c < f.size,
     x.victim < f.size
-  require groups_are_clear(live, mic, x.a, x.b, x.c, f, d),
-    groups_are_clear(live, mic, x.victim, x.b, x.c, f, d)
-  require groups_are_clear(live, mic, x.victim, x.a, x.c, f, d),
-    groups_are_clear(live, mic, x.victim, x.a, x.b, f, d)
+  require are_clear_together(live, mic, x.a, x.b, x.c, f, d),
+    are_clear_together(live, mic, x.victim, x.b, x.c, f, d)
+  require are_clear_together(live, mic, x.victim, x.a, x.c, f, d),
+    are_clear_together(live, mic, x.victim, x.a, x.b, f, d)
   claim not x.is_clash(f, d)
 }
 
-proof fn fit_groups_are_clear(
+proof fn what_fits_is_clear(
   show: Show,
   live: [MicId],
   mic: MicId,
@@ -209,7 +195,7 @@ proof fn fit_groups_are_clear(
   plan: [Hz],
 ) {
   require fits_in_scene(show, live, mic, others, f, plan), live.has(p), live.has(q), live.has(r)
-  claim groups_are_clear(live, mic, p, q, r, plan, show.distances)
+  claim are_clear_together(live, mic, p, q, r, plan, show.distances)
 
   order_is_ignored(plan[mic], plan[p], plan[q], plan[r], show.distances)
 }
