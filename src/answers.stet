@@ -2,8 +2,8 @@
 
 import ./clashes { is_clean_plan }
 import ./frequency { Hz }
+import ./groups
 import ./keeping
-import ./linking
 import ./mic_lists { agree_but_for, are_different }
 import ./retunes
 import ./show { MicId, Show }
@@ -108,7 +108,7 @@ pub proof fn groups_add_up(
   found: Answer,
   after: Answer,
 ) {
-  require linking.is_own_show(own, show, group), found.is_true_of(own)
+  require groups.is_own_show(own, show, group), found.is_true_of(own)
   require before.is_true_but_for(show, waiting), is_permutation(waiting, group + rest)
   require after.is_sum_of(before, group, found)
   claim after.is_true_but_for(show, rest)
@@ -116,7 +116,7 @@ pub proof fn groups_add_up(
   prove every mic: MicId { waiting.has(mic) == (group.has(mic) or rest.has(mic)) }
   prove show.allows_all_but(rest, after.settings)
 
-  linking.the_same_cannot_stay(own, show, group)
+  groups.the_same_cannot_stay(own, show, group)
   prove retunes.unavoidable_among(show, waiting)
     == retunes.unavoidable_among(show, group) + retunes.unavoidable_among(show, rest)
   prove after.of_all == after.as_kept or any mic in show.mics { mic.is_kept() }
@@ -130,7 +130,7 @@ pub proof fn groups_add_up(
     }
   } by {
     part: List<Hz> = group.map(mic => plan[mic])
-    linking.a_clean_plan_has_clean_parts(own, show, group, plan, part)
+    groups.a_clean_plan_has_clean_parts(own, show, group, plan, part)
     prove found.admits(show, plan, retunes.needed_among(show, group, plan))
     prove not show.is_tuned_to(plan) or found.settings == part
     prove retunes.needed_among(show, waiting, plan)

@@ -1,4 +1,4 @@
-import ./linking
+import ./groups
 import ./small_shows {
   model_channels, model_harm, model_has_needless_retune, model_retunes, random_settings, small_show,
   with_today,
@@ -36,10 +36,10 @@ test "separating groups changes no harm or retunes, and leaves a plan settled" (
 ) {
   drawn = with_today(divided_show(seed), seed)
   var solver = Solver(drawn), settings = random_settings(drawn, start)
-  numbers = linking.group_numbers(drawn)
+  numbers = groups.numbers(drawn)
   for number in Set.of(numbers) {
     group = drawn.mic_ids().filter(mic => numbers[mic] == number)
-    own = linking.own_show(drawn, group)
+    own = groups.own_show(drawn, group)
     var own_solver = Solver(own), own_settings = group.map(mic => settings[mic])
     settle(own, edit own_solver, edit own_settings)
     for at, mic in group { settings[mic] = own_settings[at] }

@@ -8,9 +8,9 @@ import ./clashes { is_clean_plan }
 import ./effort
 import ./fewest
 import ./frequency { Hz }
+import ./groups
 import ./harm
 import ./keeping
-import ./linking
 import ./mic_lists { are_different }
 import ./retunes
 import ./room
@@ -23,7 +23,7 @@ pub fn plan_groups(show: Show, work: Size) -> Answer {
   require show.knows_every_live_mic(), keeping.is_possible(show)
   claim result.is_true_of(show)
 
-  (numbers, has_today) = (linking.group_numbers(show), show.has_today())
+  (numbers, has_today) = (groups.numbers(show), show.has_today())
   var answer = Answer { settings: List.filled(show.mics.size, Hz(0)) }
   var waiting = show.mic_ids()
   while not waiting.is_empty() {
@@ -32,7 +32,7 @@ pub fn plan_groups(show: Show, work: Size) -> Answer {
     number = numbers[waiting[0]]
     group = waiting.filter(mic => numbers[mic] == number)
     rest = waiting.filter(mic => numbers[mic] != number)
-    own = linking.own_show(show, group)
+    own = groups.own_show(show, group)
     found = plan_group(own, has_today, work)
     spec before = answer
     answer.add(group, found)

@@ -10,7 +10,7 @@ import ./retunes
 import ./show { MicId, Scene, Show }
 
 // Returns a number for each microphone, which it shares with just the rest of its group.
-pub fn group_numbers(show: Show) -> List<Size> {
+pub fn numbers(show: Show) -> List<Size> {
   var linked = graph.UnionFind()
   for scene in show.scenes {
     for mic in scene.live { _ = linked.union(scene.live[0], mic) }
