@@ -138,7 +138,7 @@ fn spaced_out(show: Show, work_limit: Int) -> List<Hz>? {
   var distances = Distances { by_mix: [0; 7] }
   distances.set(:direct, show.distances.get(:direct))
   var solver = Solver(Show { ..show, distances })
-  if backtrack.search_movable(edit solver, work_limit) is :clean(settings) {
+  if backtrack.search_movable(edit solver, work_limit) is :found(settings) {
     settings
   } else {
     none

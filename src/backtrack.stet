@@ -11,7 +11,9 @@ import ./mic_lists { agree_but_for, agree_on, are_different }
 import ./show { MicId, Show }
 import ./solver { Solver }
 
-pub type Outcome = clean(List<Hz>) | impossible | gave_up
+// A plan that's found needn't be clean, since a search may overlook the clashes among microphones
+// that it doesn't set.
+pub type Outcome = found(List<Hz>) | impossible | gave_up
 
 // A microphone that isn't set yet, and the channels that it could still use.
 type Waiting { mic: MicId, free: Channels }
@@ -53,7 +55,7 @@ spec fn still_allow(waiting: [Waiting], plan: [Hz]) -> Bool {
 // Gives up once the solver's work has passed `work_limit`.
 pub fn search(edit solver: Solver, work_limit: Int) -> Outcome {
   claim solver.show == old solver.show
-  claim if result is :clean(settings) { solver.show.allows_all(settings) }
+  claim if result is :found(settings) { solver.show.allows_all(settings) }
   claim if result is :impossible {
     every plan: List<Hz> { not is_clean_plan(solver.show, plan) }
   }
@@ -69,7 +71,7 @@ pub fn search(edit solver: Solver, work_limit: Int) -> Outcome {
 // The same, but it overlooks clashes that are wholly among microphones that can't move.
 pub fn search_movable(edit solver: Solver, work_limit: Int) -> Outcome {
   claim solver.show == old solver.show
-  claim if result is :clean(settings) { solver.show.allows_all(settings) }
+  claim if result is :found(settings) { solver.show.allows_all(settings) }
   claim if result is :impossible {
     every plan: List<Hz> { not is_clean_plan(solver.show, plan) }
   }
@@ -87,8 +89,8 @@ pub fn search_around(
 ) -> Outcome {
   proved require solver.show.allows_all_but(moving, settings), are_different(moving)
   claim solver.show == old solver.show
-  claim if result is :clean(found) { solver.show.allows_all(found) }
-  claim if moving.is_empty() { result is :clean(found) and found == settings }
+  claim if result is :found(plan) { solver.show.allows_all(plan) }
+  claim if moving.is_empty() { result is :found(plan) and plan == settings }
   claim if result is :impossible {
     every plan: List<Hz> {
       not (is_clean_plan(solver.show, plan) and agree_but_for(moving, plan, settings))
@@ -134,8 +136,8 @@ pub fn search_around(
 fn Attempt.complete(edit self, take waiting: List<Waiting>, edit solver: Solver) -> Outcome {
   proved require @is_sound(solver.show, waiting)
   claim solver.show == old solver.show
-  claim if result is :clean(settings) { solver.show.allows_all(settings) }
-  claim if (old waiting).is_empty() { result is :clean(settings) and settings == old @settings }
+  claim if result is :found(settings) { solver.show.allows_all(settings) }
+  claim if (old waiting).is_empty() { result is :found(settings) and settings == old @settings }
   claim if result is :impossible {
     @placed == old @placed and agree_on(@placed, @settings, old @settings)
   }
@@ -147,7 +149,7 @@ fn Attempt.complete(edit self, take waiting: List<Waiting>, edit solver: Solver)
   }
 
   spec (start, all_waiting) = (self, waiting)
-  tightest = waiting.find_min_by(each => each.free.count()) else return :clean(@settings)
+  tightest = waiting.find_min_by(each => each.free.count()) else return :found(@settings)
   next = waiting.remove(tightest)
 
   prove are_all_mics(solver.show, @placed + [next.mic] + mics_of(waiting))

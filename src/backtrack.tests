@@ -13,7 +13,7 @@ fn search_ruler(marks: Size, length: Int, work_limit: Int = 100_000_000) -> Outc
 
 test "finds the known shortest Golomb rulers, and that none is shorter" {
   (marks, length) = each((2, 1), (3, 3), (4, 6), (5, 11))
-  expect search_ruler(marks, length) is :clean(_)
+  expect search_ruler(marks, length) is :found(_)
   expect search_ruler(marks, length - 1) is :impossible
 }
 
@@ -25,7 +25,7 @@ test "finds a clean plan just when trying every plan does" (seed: Int) {
   small = small_show(seed)
   var solver = Solver(small)
   match search(edit solver, Int.max_value()) {
-    :clean(settings) => {
+    :found(settings) => {
       expect model_clashes(small, settings).is_empty()
       for mic, setting in settings { expect model_channels(small, mic).has(setting) }
     }

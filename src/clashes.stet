@@ -283,13 +283,13 @@ pub proof fn stays_clean(live: [MicId], mic: MicId, f: [Hz], moved: [Hz], d: Dis
 }
 
 // Says whether one microphone is in a clash, which is much quicker than finding them all.
-pub fn involve(mic: MicId, live: [MicId], settings: [Hz], distances: Distances) -> Bool {
+pub fn is_in_any(mic: MicId, live: [MicId], settings: [Hz], distances: Distances) -> Bool {
   proved require all_have_settings(live, settings)
   claim result != every x: Combination {
     if x.involves(mic) and x.is_among(live) { not x.is_clash(settings, distances) }
   }
 
-  found = involving(mic, live, settings, distances)
+  found = of_mic(mic, live, settings, distances)
   prove if not found.is_empty() {
     found.has(found[0])
       and found[0].involves(mic)
@@ -301,7 +301,7 @@ pub fn involve(mic: MicId, live: [MicId], settings: [Hz], distances: Distances) 
 }
 
 // Returns the clashes that one microphone is in, some of them more than once.
-pub fn involving(
+pub fn of_mic(
   mic: MicId,
   live: [MicId],
   settings: [Hz],

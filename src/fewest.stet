@@ -65,7 +65,7 @@ pub fn search(show: Show, edit solver: Solver, work_limit: Int, edit bound: Boun
     if outcome is :impossible { continue }
 
     bound.least_retunes = unavoidable + extra
-    return if outcome is :clean(found) { found } else { none }
+    return if outcome is :found(plan) { plan } else { none }
   }
 
   bound.is_hopeless = true
@@ -170,9 +170,9 @@ fn Start.move_more(
   proved require every mic in undecided { mic < @settings.size }
   proved require extra >= 0, are_unsolved(solver.show, unsolved, moving, @settings)
   claim solver.show == old solver.show
-  claim if result is :clean(found) { solver.show.allows_all(found) }
+  claim if result is :found(plan) { solver.show.allows_all(plan) }
   claim if extra == 0 and moving.is_empty() and result is not :impossible {
-    result is :clean(found) and found == @settings
+    result is :found(plan) and plan == @settings
   }
 
   claim if result is :impossible {

@@ -40,7 +40,7 @@ fn of_channel(show: Show, settings: [Hz], mic: MicId, channel: Hz) -> Harm {
 
   var moved = copy settings
   moved[mic] = channel
-  found = show.scenes.flat_map(scene => clashes.involving(mic, scene.live, moved, show.distances))
+  found = show.scenes.flat_map(scene => clashes.of_mic(mic, scene.live, moved, show.distances))
   Harm(show, moved, found)
 }
 

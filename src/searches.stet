@@ -79,11 +79,7 @@ fn from_scratch(show: Show, work: Size, edit bound: Bound) -> List<Hz> {
   var solver = Solver(show)
   outcome = backtrack.search_movable(edit solver, effort.for_backtracking(work))
   if outcome is :impossible { bound.is_hopeless = true }
-  var settings = if outcome is :clean(found) {
-    found
-  } else {
-    anneal.search(show, edit solver, work)
-  }
+  var settings = if outcome is :found(plan) { plan } else { anneal.search(show, edit solver, work) }
 
   sharing.separate(show, edit solver, edit settings, show.mic_ids())
   settings

@@ -5,18 +5,18 @@ import ./frequency { Hz }
 import ./show { MicId, Show }
 import ./solver { Solver }
 
-// Moves each of `movable` that's close to another onto a free channel of its own, if it has one.
-pub fn separate(show: Show, edit solver: Solver, edit settings: List<Hz>, movable: [MicId]) {
+// Moves each of `mics` that's close to another onto a free channel of its own, if it has one.
+pub fn separate(show: Show, edit solver: Solver, edit settings: List<Hz>, mics: [MicId]) {
   proved require solver.show == show, show.allows_all(settings)
-  proved require every mic in movable { mic < settings.size }
+  proved require every mic in mics { mic < settings.size }
   claim solver.show == show and show.allows_all(settings)
-  claim if movable.is_empty() { settings == old settings }
+  claim if mics.is_empty() { settings == old settings }
 
   // One move may make room for another. This ends, since nothing comes close to one that has moved.
   var has_moved = true
   while has_moved {
     has_moved = false
-    for mic in movable {
+    for mic in mics {
       settings[mic] = own_channel(show, edit solver, settings, mic) else continue
       has_moved = true
     }

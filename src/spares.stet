@@ -82,5 +82,5 @@ fn passes_check(show: Show, settings: [Hz], mic: MicId, spare: Hz) -> Bool {
 
   moved = settings[..mic] + [spare] + settings[mic + 1..]
   show.allows(mic, spare)
-    and show.scenes.all(scene => not clashes.involve(mic, scene.live, moved, show.distances))
+    and show.scenes.all(scene => not clashes.is_in_any(mic, scene.live, moved, show.distances))
 }
