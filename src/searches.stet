@@ -12,9 +12,9 @@ import ./groups
 import ./harm
 import ./keeping
 import ./mic_lists { are_different }
+import ./moves
 import ./retunes
 import ./room
-import ./sharing
 import ./show { Show }
 import ./solver { Solver }
 
@@ -41,7 +41,7 @@ pub fn plan_groups(show: Show, work: Size) -> Answer {
   }
 
   if Set.of(numbers).size > 1 {
-    harm.separate_groups(keeping.pinned(show), edit answer.settings)
+    moves.separate_groups(keeping.pinned(show), edit answer.settings)
   }
 
   answer
@@ -81,7 +81,7 @@ fn from_scratch(show: Show, work: Size, edit bound: Bound) -> List<Hz> {
   if outcome is :impossible { bound.is_hopeless = true }
   var settings = if outcome is :found(plan) { plan } else { anneal.search(show, edit solver, work) }
 
-  sharing.separate(show, edit solver, edit settings, show.mic_ids())
+  moves.separate(show, edit solver, edit settings, show.mic_ids())
   settings
 }
 
@@ -97,7 +97,7 @@ fn from_today(show: Show, work: Size, edit bound: Bound) -> List<Hz> {
   limit = effort.for_fewest_retunes(show, work)
   if fewest.search(show, edit solver, limit, edit bound) is some(found) {
     var settings = found
-    sharing.separate(show, edit solver, edit settings, retunes.moved_mics(show, found))
+    moves.separate(show, edit solver, edit settings, retunes.moved_mics(show, found))
     return settings
   }
 
@@ -110,7 +110,7 @@ fn from_today(show: Show, work: Size, edit bound: Bound) -> List<Hz> {
   if show.unchanged_plan() is some(today) { plans.push(today) }
 
   var settings = harm.least(show, plans)
-  harm.settle(show, edit solver, edit settings)
+  moves.settle(show, edit solver, edit settings)
   settings
 }
 

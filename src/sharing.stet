@@ -1,39 +1,8 @@
 // Microphones that are never live together may share a channel. That's no clash, but it goes wrong
-// if an actor forgets to switch off, so a plan avoids it where that's easy and points out the rest.
+// if an actor forgets to switch off, so this finds the settings and spares that need a note.
 
 import ./frequency { Hz }
 import ./show { MicId, Show }
-import ./solver { Solver }
-
-// Moves each of `mics` that's close to another onto a free channel of its own, if it has one.
-pub fn separate(show: Show, edit solver: Solver, edit settings: List<Hz>, mics: [MicId]) {
-  proved require solver.show == show, show.allows_all(settings)
-  proved require every mic in mics { mic < settings.size }
-  claim solver.show == show and show.allows_all(settings)
-  claim if mics.is_empty() { settings == old settings }
-
-  // One move may make room for another. This ends, since nothing comes close to one that has moved.
-  var has_moved = true
-  while has_moved {
-    has_moved = false
-    for mic in mics {
-      settings[mic] = own_channel(show, edit solver, settings, mic) else continue
-      has_moved = true
-    }
-  }
-}
-
-// If `mic` is close to another microphone, returns a free channel that's close to none.
-pub fn own_channel(show: Show, edit solver: Solver, settings: [Hz], mic: MicId) -> Hz? {
-  proved require solver.show == show, show.allows_all(settings), mic < settings.size
-  claim solver.show == show
-  claim if result is some(channel) { show.allows(mic, channel) }
-
-  spacing = show.distances.get(:direct)
-  others = settings[..mic] + settings[mic + 1..]
-  if others.all(other => (other - settings[mic]).abs() >= spacing) { return none }
-  solver.free_channels(mic, show.mic_ids(), settings).farthest_from(others, spacing)
-}
 
 // Returns the later microphones that are close to `mic`, and are never live with it.
 pub fn sharers(show: Show, settings: [Hz], mic: MicId) -> List<MicId> {

@@ -1,8 +1,21 @@
+import ./groups
+import ./sharing
 import ./show_file
 import ./small_shows {
-  model_channels, model_clashes, model_free_channels, random_settings, small_show,
+  model_channels, model_clashes, model_free_channels, model_harm, model_has_needless_retune,
+  model_retunes, random_settings, small_show, with_today,
 }
-import ./theater_shows { theater_show }
+import ./theater_shows { divided_show, theater_show }
+
+test "settling any plan adds no harm, and leaves no needless retune" (seed: Int, start: Int) {
+  drawn = with_today(each(small_show(seed), theater_show(seed)), seed)
+  var solver = Solver(drawn), settings = random_settings(drawn, start)
+  before = model_harm(drawn, settings)
+  settle(drawn, edit solver, edit settings)
+  expect model_harm(drawn, settings) <= before
+  expect not model_has_needless_retune(drawn, settings)
+  for mic, setting in settings { expect model_channels(drawn, mic).has(setting) }
+}
 
 test "microphones that never meet get their own channels if there's room" {
   mics = "mic A: 606, 607\nmic B: 606, 607\nmic C: 606"
@@ -10,11 +23,11 @@ test "microphones that never meet get their own channels if there's room" {
   var solver = Solver(solos), settings = List.filled(3, Hz(606_000_000))
   separate(solos, edit solver, edit settings, solos.mic_ids())
   expect settings == [607_000_000, 606_000_000, 606_000_000]
-  expect sharers(solos, settings, 0).is_empty()
-  expect sharers(solos, settings, 1) == [2]
+  expect sharing.sharers(solos, settings, 0).is_empty()
+  expect sharing.sharers(solos, settings, 1) == [2]
 }
 
-test "separating them never adds a clash" (seed: Int) {
+test "separating microphones never adds a clash" (seed: Int) {
   small = small_show(seed)
   var solver = Solver(small), settings = random_settings(small, seed)
   before = model_clashes(small, settings)
@@ -47,5 +60,28 @@ test "a microphone is left sharing only if it has no free channel of its own" (s
 
     expect own.is_empty()
       or others.all(other => (other - setting).abs() >= drawn.distances.get(:direct))
+  }
+}
+
+test "separating groups changes no harm or retunes, and leaves a plan settled" (
+  seed: Int,
+  start: Int,
+) {
+  drawn = with_today(divided_show(seed), seed)
+  var solver = Solver(drawn), settings = random_settings(drawn, start)
+  numbers = groups.numbers(drawn)
+  for number in Set.of(numbers) {
+    group = drawn.mic_ids().filter(mic => numbers[mic] == number)
+    own = groups.own_show(drawn, group)
+    var own_solver = Solver(own), own_settings = group.map(mic => settings[mic])
+    settle(own, edit own_solver, edit own_settings)
+    for at, mic in group { settings[mic] = own_settings[at] }
+  }
+
+  before = (model_harm(drawn, settings), model_retunes(drawn, settings))
+  separate_groups(drawn, edit settings)
+  expect (model_harm(drawn, settings), model_retunes(drawn, settings)) == before
+  if drawn.has_today() {
+    expect drawn.mic_ids().all(mic => better_channel(drawn, edit solver, settings, mic) is none)
   }
 }
