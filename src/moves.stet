@@ -39,10 +39,17 @@ fn better_channel(show: Show, edit solver: Solver, settings: [Hz], mic: MicId) -
   if harm.is_no_worse(show, settings, mic, home) { home } else { none }
 }
 
-// Moves each of `mics` that's close to another onto a free channel of its own, if it has one.
-pub fn separate(show: Show, edit solver: Solver, edit settings: List<Hz>, mics: [MicId]) {
+// Moves each of `mics` that's close to another onto a free channel of its own, if it has one. A
+// move is taken back if it leaves a better channel for one of `watched` that's live with it.
+pub fn separate(
+  show: Show,
+  edit solver: Solver,
+  edit settings: List<Hz>,
+  mics: [MicId],
+  watched: [MicId] = [],
+) {
   proved require solver.show == show, show.allows_all(settings)
-  proved require every mic in mics { mic < settings.size }
+  proved require every mic in mics + watched { mic < settings.size }
   claim solver.show == show and show.allows_all(settings)
   claim if mics.is_empty() { settings == old settings }
 
@@ -51,14 +58,20 @@ pub fn separate(show: Show, edit solver: Solver, edit settings: List<Hz>, mics: 
   while has_moved {
     has_moved = false
     for mic in mics {
+      before = settings[mic]
       settings[mic] = own_channel(show, edit solver, settings, mic) else continue
-      has_moved = true
+      affected = watched.filter(other => show.are_live_together(mic, other))
+      if affected.all(other => better_channel(show, edit solver, settings, other) is none) {
+        has_moved = true
+      } else {
+        settings[mic] = before
+      }
     }
   }
 }
 
 // If `mic` is close to another microphone, returns a free channel that's close to none.
-pub fn own_channel(show: Show, edit solver: Solver, settings: [Hz], mic: MicId) -> Hz? {
+fn own_channel(show: Show, edit solver: Solver, settings: [Hz], mic: MicId) -> Hz? {
   proved require solver.show == show, show.allows_all(settings), mic < settings.size
   claim solver.show == show
   claim if result is some(channel) { show.allows(mic, channel) }
@@ -89,17 +102,5 @@ pub fn separate_groups(show: Show, edit settings: List<Hz>) {
     show.has_today() and (not is_clear[mic] or (moved.has(mic) and show.home(mic) is not none))
   })
 
-  // This ends, since nothing comes close to one that has moved.
-  var has_moved = true
-  while has_moved {
-    has_moved = false
-    for mic in moved.filter(mic => is_clear[mic]) {
-      var tried = copy settings
-      tried[mic] = own_channel(show, edit solver, settings, mic) else continue
-      affected = watched.filter(other => show.are_live_together(mic, other))
-      if affected.all(other => better_channel(show, edit solver, tried, other) is none) {
-        (settings, has_moved) = (tried, true)
-      }
-    }
-  }
+  separate(show, edit solver, edit settings, moved.filter(mic => is_clear[mic]), watched)
 }
