@@ -22,7 +22,10 @@ table penalty(kind: Mix) -> Int {
 }
 
 // Each round starts afresh, since a move seldom escapes from a poor choice of fixed channels.
-const rounds = 4
+const usual_rounds = 4
+
+// A show with few possible plans gains more from new starts than from long rounds.
+const short_rounds = 64
 
 // These did best in trials on crowded shows of 12 to 40 microphones.
 const first_temperature = 3.0
@@ -74,19 +77,14 @@ pub fn search(show: Show, edit solver: Solver, work_limit: Size) -> List<Hz> {
   proved require solver.show == show
   claim solver.show == old solver.show and solver.show.allows_all(result)
 
-  (count, work_per_round) = split_into_rounds(solver, work_limit)
-  var rng = random.new(1), best = cool(edit solver, work_per_round, edit rng)
-  for round in 1..count {
-    if best.cost == 0 or (round >= rounds and solver.work > work_limit) { break }
-    found = cool(edit solver, work_per_round, edit rng)
-    if found.cost < best.cost { best = found }
-  }
+  rounds = Rounds { ..Rounds(solver, work_limit), at_least: usual_rounds }
+  var rng = random.new(1), best = rounds.run(edit solver, edit rng, Aim {})
 
   // Making room for a microphone can take several moves at once, which a round won't find.
   spacing_work = effort.for_spacing_out(work_limit)
   if best.cost >= penalty(:direct) and spaced_out(show, spacing_work) is some(settings) {
-    found = cool(edit solver, work_per_round, edit rng, from: settings)
-    if found.cost < best.cost { best = found }
+    found = cool(edit solver, rounds.work_each, edit rng, from: settings)
+    if found.is_better_than(best) { best = found }
   }
 
   best.settings
@@ -104,31 +102,53 @@ pub fn search_near_today(show: Show, work_limit: Int, fresh: [Hz], least_away: I
     if show.home(mic) is some(home) { aim.homes[mic] = home }
   }
 
-  (count, work_per_round) = split_into_rounds(solver, work_limit)
-  var rng = random.new(1), best = cool(edit solver, work_per_round, edit rng, aim: aim)
-  for round in 1..count {
-    if aim.is_met_by(best) or solver.work > work_limit { break }
-    from: List<Hz> = match round {
-      1 => List.filled_by(fresh.size, mic => aim.homes.get(mic) else fresh[mic])
-      2 => copy fresh
-      else => first_guess(edit solver, edit rng, Aim {}).settings
-    }
-
-    found = cool(edit solver, work_per_round, edit rng, from, aim)
-    if found.is_better_than(best) { best = found }
-  }
-
-  best.settings
+  today = List.filled_by(fresh.size, mic => aim.homes.get(mic) else fresh[mic])
+  var rng = random.new(1)
+  Rounds(solver, work_limit).run(edit solver, edit rng, aim, starts: [today, copy fresh]).settings
 }
 
-// Returns how many rounds to run, and the work for each. A show with few possible plans gains more
-// from new starts than from long rounds.
-fn split_into_rounds(solver: Solver, work_limit: Int) -> (Int, Int) {
+// A search has up to `count` rounds. Passing `work_limit` only stops it once `at_least` have run.
+type Rounds { count: Int, work_each: Int, work_limit: Int, at_least: Int = 1 }
+
+// Divides up the work that the solver has left.
+fn Rounds.new(solver: Solver, work_limit: Int) -> Rounds {
   var useful = most_work_per_plan
   for each in solver.usable { useful *= F64(each.count()) }
   work = useful.to_int_clamped(0, max(work_limit - solver.work, 0))
-  count = if work < work_limit - solver.work { 16 * rounds } else { rounds }
-  (count, work / count)
+  count = if work < work_limit - solver.work { short_rounds } else { usual_rounds }
+  Rounds { count, work_each: work / count, work_limit }
+}
+
+// Returns the best plan of any round, and stops as soon as one meets the aim. The first round
+// starts from its own guess, and the next ones from `starts`.
+fn Rounds.run(
+  self,
+  edit solver: Solver,
+  edit rng: random.Rng,
+  aim: Aim,
+  starts: [List<Hz>] = [],
+) -> Candidate {
+  proved require aim.is_allowed(solver.show),
+    every start in starts { solver.show.allows_all(start) }
+  claim solver.show == old solver.show and solver.show.allows_all(result.settings)
+
+  var best = cool(edit solver, @work_each, edit rng, aim: aim)
+  for round in 1..@count {
+    if aim.is_met_by(best) or (round >= @at_least and solver.work > @work_limit) { break }
+    from: List<Hz>? = if starts.is_empty() {
+      none
+    } else if round <= starts.size {
+      starts[round - 1]
+    } else {
+      // A round's own guess would stay near the homes, which have been tried, so this ignores them.
+      first_guess(edit solver, edit rng, Aim {}).settings
+    }
+
+    found = cool(edit solver, @work_each, edit rng, from, aim)
+    if found.is_better_than(best) { best = found }
+  }
+
+  best
 }
 
 // Looks for settings that have no direct clash, whatever their ghosts.
