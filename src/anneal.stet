@@ -41,6 +41,13 @@ fn temperature_at(progress: F64) -> F64 {
 // A show with few possible plans stops early, since more moves would only repeat them.
 const most_work_per_plan = 10_000.0
 
+// What a move takes besides finding its exclusions, so that even the simplest moves use up a round.
+const work_per_move = 20
+
+// A channel that costs this many temperatures more than another is over three million times less
+// likely, so it's not worth weighing.
+const negligible_excess = 15.0
+
 // `cost` is the sum of the clashes' penalties, leaving out those that are wholly among microphones
 // that can't move. `away` counts the microphones that have a home and aren't on it.
 type Candidate { settings: List<Hz>, cost: Int, away: Int = 0 }
@@ -245,7 +252,7 @@ fn cool(
     mic = solver.movable[turn]
     prices = price_list(solver.exclusions(mic, everyone, current.settings))
     choice = aim.or_home(mic, choose(solver.usable[mic], prices, temperature, edit rng), prices)
-    solver.work += 20 + solver.usable[mic].runs.size
+    solver.work += work_per_move + solver.usable[mic].runs.size
 
     current.cost += cost_at(prices, choice) - cost_at(prices, current.settings[mic])
     current.away += aim.away(mic, choice) - aim.away(mic, current.settings[mic])
@@ -263,13 +270,15 @@ type Price { span: Span, cost: Int }
 fn price_list(exclusions: [Exclusion]) -> List<Price> {
   var changes = List<(Int, Int)>()
   for exclusion in exclusions {
-    (span, points) = (exclusion.span, penalty(exclusion.mix))
-    half_width = (span.high - span.low) / 2
-    for part in harm.direct_parts {
-      inset = half_width - half_width / part
-      changes.push((span.low + inset, points))
-      changes.push((span.high - inset + 1, -points))
-      if exclusion.mix is not :direct { break }
+    points = penalty(exclusion.mix)
+    if exclusion.mix is :direct {
+      // This is the rule on harm: a direct clash counts again for each part of the distance that
+      // its gap is under. The other microphone is in the middle of the span.
+      for part in harm.direct_parts {
+        charge(middle_of(exclusion.span, part), points, edit changes)
+      }
+    } else {
+      charge(exclusion.span, points, edit changes)
     }
   }
 
@@ -288,6 +297,19 @@ fn price_list(exclusions: [Exclusion]) -> List<Price> {
   prices
 }
 
+// The cost goes up by `points` where the span starts, and down again just after it ends.
+fn charge(span: Span, points: Int, edit changes: List<(Int, Int)>) {
+  changes.push((span.low, points))
+  changes.push((span.high + 1, -points))
+}
+
+// Returns the middle half of a span if `part` is 2, the middle quarter if it's 4, and so on.
+fn middle_of(span: Span, part: Int) -> Span {
+  half_width = (span.high - span.low) / 2
+  inset = half_width - half_width / part
+  Span { low: span.low + inset, high: span.high - inset }
+}
+
 fn prices_from(prices: [Price], channel: Hz) -> [Price] {
   prices[prices.partition_point(price => price.span.high < channel)..]
 }
@@ -304,8 +326,8 @@ fn choose(usable: Channels, prices: [Price], temperature: F64, edit rng: random.
 
     for price in prices_from(prices, run.first) {
       if price.span.low > run.limit { break }
-      is_hopeless = F64(price.cost - least) > 15.0 * temperature
-      if not is_hopeless and run.within(price.span) is some(part) {
+      is_negligible = F64(price.cost - least) > negligible_excess * temperature
+      if not is_negligible and run.within(price.span) is some(part) {
         offers.push((part, price.cost))
         least = min(least, price.cost)
       }
