@@ -145,7 +145,7 @@ fn Rounds.run(
     from: List<Hz>? = if starts.is_empty() {
       none
     } else if round <= starts.size {
-      starts[round - 1]
+      copy starts[round - 1]
     } else {
       // A round's own guess would stay near the homes, which have been tried, so this ignores them.
       first_guess(edit solver, edit rng, Aim {}).settings
