@@ -1,7 +1,6 @@
 import ./show_file
-import ./small_shows {
-  model_channels, model_unstuck_clashes, random_settings, small_show, with_today,
-}
+import ./testing/model { model_channels, model_unstuck_clashes }
+import ./testing/shows { random_settings, small_show, with_today }
 
 fn khz_for(text: Str) -> List<Int> {
   parsed = show_file.parse(text)

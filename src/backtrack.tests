@@ -1,5 +1,6 @@
 import ./show_file
-import ./small_shows { model_channels, model_clashes, model_has_clean_plan, small_show }
+import ./testing/model { model_channels, model_clashes, model_has_clean_plan }
+import ./testing/shows { small_show }
 
 // With only the third order checked, and a channel at each MHz, a clean plan is a Golomb ruler.
 fn search_ruler(marks: Size, length: Int, work_limit: Int = 100_000_000) -> Outcome {

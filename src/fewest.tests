@@ -1,8 +1,8 @@
 import ./show_file
-import ./small_shows {
+import ./testing/model {
   model_channels, model_fewest_retunes, model_plans, model_retunes, model_unstuck_clashes,
-  small_show, with_today,
 }
+import ./testing/shows { small_show, with_today }
 
 fn searched(show: Show, work_limit: Int) -> (List<Hz>?, Bound) {
   var solver = Solver(show), bound = Bound(show)

@@ -1,5 +1,5 @@
-import ./small_shows { model_group }
-import ./theater_shows { theater_show }
+import ./testing/model { model_group }
+import ./testing/shows { theater_show }
 
 test "microphones share a number just when scenes link them" (seed: Int) {
   var drawn = theater_show(seed)

@@ -1,5 +1,5 @@
-import ./small_shows { model_harm, model_retunes, random_settings, small_show, with_today }
-import ./theater_shows { theater_show }
+import ./testing/model { model_harm, model_retunes }
+import ./testing/shows { random_settings, small_show, theater_show, with_today }
 
 test "harm is what the model counts" (seed: Int) {
   drawn = each(small_show(seed), theater_show(seed))

@@ -1,6 +1,7 @@
 import server/scenarios { CommandResult, run_command, write_file }
-import ./pages { checked_page }
-import ./theater_shows { theater_show, typed }
+import ./testing/report_check { checked_page }
+import ./testing/shows { theater_show }
+import ./testing/typist { typed }
 
 const trio = """
   permit: 606 to 614

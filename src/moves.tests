@@ -1,11 +1,11 @@
 import ./groups
 import ./sharing
 import ./show_file
-import ./small_shows {
+import ./testing/model {
   model_channels, model_clashes, model_free_channels, model_harm, model_has_needless_retune,
-  model_retunes, random_settings, small_show, with_today,
+  model_retunes,
 }
-import ./theater_shows { divided_show, theater_show }
+import ./testing/shows { divided_show, random_settings, small_show, theater_show, with_today }
 
 test "settling any plan adds no harm, and leaves no needless retune" (seed: Int, start: Int) {
   drawn = with_today(each(small_show(seed), theater_show(seed)), seed)

@@ -1,6 +1,5 @@
 import random
-import ./small_shows { with_keeps, with_today }
-import ./theater_shows { theater_show }
+import ./testing/shows { theater_show, with_keeps, with_today }
 
 fn page_for(show: Show) -> Text { report.write(show, plan.make(show, 2000, 3)) }
 

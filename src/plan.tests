@@ -1,16 +1,15 @@
-import random
-import ./channels { Channels, Run }
+import ./channels { Run }
 import ./frequency { Span }
-import ./mix { Distances }
-import ./show { Mic, Scene }
 import ./show_file
-import ./small_shows {
-  model_channels, model_clashes, model_has_clean_plan, model_is_cramped, model_plans, model_group,
-  with_only, model_unstuck_clashes, small_show, model_fewest_retunes, model_harm,
-  model_has_needless_retune, model_retunes, with_today, model_fewest_as_kept, model_free_channels,
-  model_leaves_kept_alone, with_keeps,
+import ./testing/model {
+  model_channels, model_clashes, model_fewest_as_kept, model_fewest_retunes, model_free_channels,
+  model_group, model_harm, model_has_clean_plan, model_has_needless_retune, model_is_cramped,
+  model_leaves_kept_alone, model_plans, model_retunes, model_unstuck_clashes, with_only,
 }
-import ./theater_shows { divided_show, theater_show }
+import ./testing/shows {
+  Spacing, divided_show, small_show, theater_show, tightly_packed_show, with_keeps, with_stuck_pair,
+  with_today,
+}
 
 const even_trio = "permit: 600 to 700\nmic A: 606\nmic B: 607\nmic C: 608\n"
 
@@ -33,8 +32,6 @@ test "whatever the effort, the plan agrees with the model" (seed: Int, work: u16
   if plan.verdict is :impossible { expect not model_has_clean_plan(small) }
   for in_scene in plan.clashes { expect Set.of(in_scene).size == in_scene.size }
 }
-
-type Spacing = Int where 0 <= it <= 12
 
 test "whatever the effort, a scene with no room for two or three has no clean plan" (
   seed: Int,
@@ -91,26 +88,6 @@ test "five borrowed units that can be kept apart are" {
     """)
 
   expect not has_direct_clash(borrowed, 1_000_000_000)
-}
-
-// Each microphone can reach a slot of its own, and the slots are just the direct distance apart.
-// Its other channels are there to mislead the search.
-fn tightly_packed_show(seed: Int) -> Show {
-  var rng = random.new(seed)
-  count = rng.between(3, 6)
-  band = Span { low: 863_000_000, high: 863_000_000 + 350_000 * (count - 1) }
-  every_step = Run { first: band.low, step: 25_000, limit: band.high }
-  var mics = List.filled_by(count, slot => {
-    var runs = List.filled_by(3, _ => Run.only(every_step.channel(rng.below(every_step.count()))))
-    runs.push(if rng.chance(0.3) { every_step } else { Run.only(band.low + 350_000 * slot) })
-    Mic { name: "M{slot}", tuning: Channels { runs } }
-  })
-
-  rng.shuffle(edit mics)
-  everyone: List<Size> = List.filled_by(count, mic => mic)
-  scenes =
-    List.filled_by(2, id => Scene { name: "S{id}", live: everyone.filter(_ => rng.chance(0.9)) })
-  Show { permitted: [band], mics, scenes, distances: Distances.usual() }
 }
 
 test "a small show gets no direct clash if it can do without" (seed: Int) {
@@ -371,23 +348,6 @@ test "twelve that need two retunes still need two beside a pair that's stuck" {
   twelve = show_file.parse(text)
   settings = make(twelve, 1_000_000_000, 0).settings
   expect model_harm(twelve, settings) == (1, 1) and model_retunes(twelve, settings) == 2
-}
-
-// Adds two packs to every scene. Both are kept, or else have just one channel.
-fn with_stuck_pair(take show: Show, channels: [Hz; 2], are_kept: Bool) -> Show {
-  for channel in channels {
-    var mic = Mic { name: "On {channel}", tuning: Channels { runs: [Run.only(channel)] } }
-    if are_kept {
-      mic = Mic { ..mic, today: channel, keep_line: 1 }
-      mic.tuning.runs.push(Run.only(channel + 9_000_000))
-    }
-
-    for edit scene in show.scenes { scene.live.push(show.mics.size) }
-    show.mics.push(mic)
-    show.permitted.push(Span { low: channel, high: channel + 9_000_000 })
-  }
-
-  show
 }
 
 test "a clash among packs that can't move changes nobody else's setting" (seed: Int, work: u16) {

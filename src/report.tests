@@ -1,7 +1,6 @@
-import ./pages { checked_page }
 import ./show_file
-import ./small_shows { small_show, with_keeps, with_today }
-import ./theater_shows { theater_show }
+import ./testing/report_check { checked_page }
+import ./testing/shows { small_show, theater_show, with_keeps, with_today }
 
 fn report_for(text: Str) -> Text {
   parsed = show_file.parse("permit: 100 to 900\n{text}")

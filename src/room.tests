@@ -1,6 +1,6 @@
 import ./show_file
-import ./small_shows { model_is_cramped, small_show }
-import ./theater_shows { theater_show }
+import ./testing/model { model_is_cramped }
+import ./testing/shows { Spacing, small_show, theater_show }
 
 fn has_room(text: Str) -> Bool { is_enough(show_file.parse("permit: 1 to 3000000\n{text}")) }
 
@@ -23,8 +23,6 @@ test "three microphones that meet only in pairs need room for two" {
 test "there's always room if the direct distance is off" {
   expect has_room("{trio("863.1")}scene S: X, Y, Z\ndistance direct: 0 kHz")
 }
-
-type Spacing = Int where 0 <= it <= 12
 
 test "there's room just when trying every channel finds it" (seed: Int, direct: Spacing) {
   var small = small_show(seed)

@@ -1,6 +1,6 @@
 import random
-import ./small_shows { with_keeps, with_today }
-import ./theater_shows { pick, theater_show, typed }
+import ./testing/shows { pick, theater_show, with_keeps, with_today }
+import ./testing/typist { typed }
 
 const valid = "permit: 863 to 865\nmic Ann: 863.1\nscene One: Ann\n"
 

@@ -1,5 +1,6 @@
 import ./show_file
-import ./small_shows { model_free_channels, random_settings, small_show }
+import ./testing/model { model_free_channels }
+import ./testing/shows { random_settings, small_show, small_show_top }
 
 test "two microphones rule out their neighbors, their ghosts and the point between them" {
   trio = show_file.parse("""
@@ -30,6 +31,6 @@ test "the free channels are those that trying each one finds" (seed: Int) {
   for mic in everyone {
     free = solver.free_channels(mic, everyone, settings)
     expected = model_free_channels(small, settings, mic)
-    for hertz in 0..=small_shows.top { expect free.has(hertz) == expected.has(hertz) }
+    for hertz in 0..=small_show_top { expect free.has(hertz) == expected.has(hertz) }
   }
 }

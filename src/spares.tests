@@ -1,4 +1,5 @@
-import ./small_shows { model_channels, model_free_channels, random_settings, small_show }
+import ./testing/model { model_free_channels }
+import ./testing/shows { random_settings, small_show, small_show_top }
 
 test "spares are free and well apart, and run short only if the free channels do" (seed: Int) {
   small = small_show(seed)
@@ -22,7 +23,7 @@ test "the check passes the free channels and no others" (seed: Int) {
   small = small_show(seed)
   settings = random_settings(small, seed)
   free = model_free_channels(small, settings, 0)
-  for hertz in 0..=small_shows.top {
+  for hertz in 0..=small_show_top {
     expect passes_check(small, settings, 0, hertz) == free.has(hertz)
   }
 }

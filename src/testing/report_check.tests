@@ -1,10 +1,10 @@
 // Reads a printed page as the technician does, and holds it against the show alone. Nothing here
 // uses the program's plan, its table of mixes or its reading of numbers.
 
-import ./frequency { Hz }
-import ./mix { Mix }
-import ./show { MicId, Show }
-import ./small_shows { model_channels, model_clashes, model_leaves_kept_alone }
+import ../frequency { Hz }
+import ../mix { Mix }
+import ../show { MicId, Show }
+import ./model { model_channels, model_clashes, model_leaves_kept_alone }
 
 pub data Page {
   headline: Text,

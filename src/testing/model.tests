@@ -1,42 +1,9 @@
-// Generated shows that are small enough to try every plan, and a plain model of the rules.
+// A slow, plain model of the rules, for any kind of show. Keep it separate from the code that it
+// checks, however alike they look.
 
-import random
-import ./channels { Channels, Run }
-import ./frequency { Hz, Span }
-import ./mix { Distances, Mix }
-import ./show { Mic, Scene, Show }
-
-// Frequencies are a few hertz, so that every mix often lands on or beside a microphone.
-pub const top = 70
-
-pub fn small_show(seed: Int) -> Show {
-  var rng = random.new(seed)
-  lowest = if rng.chance(0.5) { 1 } else { 45 }
-  mics = List.filled_by(rng.between(1, 5), id => {
-    runs = List.filled_by(rng.between(1, 2), _ => {
-      (first, step) = (rng.between(lowest, 60), rng.between(1, 5))
-      Run { first, step, limit: first + rng.below(2 * step + 1) }
-    })
-
-    Mic { name: "M{id}", tuning: Channels { runs } }
-  })
-
-  // One range for each microphone makes sure that it has a permitted channel.
-  permitted = mics.map(mic => {
-    Span { low: mic.tuning.runs[0].first, high: mic.tuning.runs[0].first + rng.below(12) }
-  })
-
-  scenes = List.filled_by(rng.between(1, 3), id => {
-    var live: List<Size> = List.filled_by(mics.size, mic => mic)
-    live.retain(_ => rng.chance(0.8))
-    rng.shuffle(edit live)
-    Scene { name: "S{id}", live }
-  })
-
-  var distances = Distances { by_mix: [0; 7] }
-  for edit distance in distances.by_mix { distance = rng.below(4) }
-  Show { permitted, mics, scenes, distances }
-}
+import ../frequency { Hz }
+import ../mix { Mix }
+import ../show { Scene, Show }
 
 pub fn model_channels(show: Show, mic: Int) -> List<Hz> {
   var channels = List<Hz>()
@@ -146,37 +113,6 @@ pub fn model_free_channels(show: Show, settings: [Hz], mic: Int) -> List<Hz> {
     moved[mic] = channel
     not model_clashes(show, moved).any(clash => clash.has(mic))
   })
-}
-
-pub fn random_settings(show: Show, seed: Int) -> List<Hz> {
-  var rng = random.stream(seed, 1)
-  List.filled_by(
-    show.mics.size,
-    mic => rng.choice(model_channels(show, mic)) else panic("it has one"),
-  )
-}
-
-// Gives most microphones a setting for today. Some of those are off their steps or not permitted.
-pub fn with_today(take show: Show, seed: Int) -> Show {
-  var rng = random.stream(seed, 3)
-  (new, nudged) = (0.3 * F64(rng.below(2)), 0.3 * F64(rng.below(2)))
-  for mic, setting in random_settings(show, seed) {
-    if rng.chance(new) { continue }
-    show.mics[mic].today = if rng.chance(nudged) { setting + rng.between(1, 5) } else { setting }
-  }
-
-  show
-}
-
-// The same, and keeps about half of those that are allowed to stay.
-pub fn with_keeps(take show: Show, seed: Int) -> Show {
-  var rng = random.stream(seed, 4), tuned = with_today(show, seed)
-  for mic in tuned.mic_ids() {
-    today = tuned.mics[mic].today else continue
-    if model_channels(tuned, mic).has(today) and rng.chance(0.5) { tuned.mics[mic].keep_line = 1 }
-  }
-
-  tuned
 }
 
 pub fn model_leaves_kept_alone(show: Show, settings: [Hz]) -> Bool {

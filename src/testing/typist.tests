@@ -1,77 +1,14 @@
-// Generated shows on real frequencies, and the many ways that a technician might type one. Nothing
-// here uses the program's own reading or writing of numbers.
+// The many ways that a technician might type a show. Nothing here uses the program's own table of
+// mixes, or its reading or writing of numbers.
 
 import random
-import ./channels { Channels, Run }
-import ./frequency { Span }
-import ./mix { Distances }
-import ./show { Mic, Scene, Show }
-
-// Some of these look like keywords, numbers or each other.
-const mic_names: List<Text> = [
-  "Ann", "Anne", "Zoë", "Zoe", "Lead vocal", "7", "863.5", "mic", "Ready to step up", "Bo (lead)",
-  "M1", "M10",
-]
-
-const scene_names: List<Text> = [
-  "Finale", "Act 1: Dawn", "Act 1", "2", "Rain, again", "Ann", "permit", "Act 1; Finale", "Wait;",
-]
+import ../frequency { Span }
+import ../mix { Distances }
+import ../show { Mic, Scene, Show }
 
 // The formulas and default distances that README.md gives.
 const formulas: List<Text> = ["direct", "2a-b", "a+b-c", "3a-2b", "a-b", "2a", "3a"]
-const defaults: [Int; 7] = [350_000, 100_000, 50_000, 50_000, 50_000, 50_000, 50_000]
-
-pub fn pick<T: Copy>(edit rng: random.Rng, items: [T]) -> T {
-  rng.choice(items) else panic("there's a choice")
-}
-
-// The bands are near multiples of 200 MHz, so that ghosts from one often land in another.
-pub fn theater_show(seed: Int) -> Show {
-  var rng = random.new(seed), names = copy mic_names, titles = copy scene_names
-  rng.shuffle(edit names)
-  rng.shuffle(edit titles)
-  bands: List<Int> = if rng.chance(0.4) { [600] } else { [200, 400, 600, 800] }
-  spread = pick(edit rng, [8, 40, 160])
-  mics = List.filled_by(rng.between(1, 10), id => {
-    band = pick(edit rng, bands) * 1_000_000
-    runs = List.filled_by(rng.between(1, 3), _ => {
-      first = band + 12_500 * rng.below(spread) + pick(edit rng, [0, 0, 0, 1, 999])
-      if rng.chance(0.5) { return Run { first, step: 1, limit: first } }
-      step = pick(edit rng, [6_250, 25_000, 125_000, 1_000_000, 33_333])
-      Run { first, step, limit: first + rng.below(4 * step) }
-    })
-
-    Mic { name: names[id], tuning: Channels { runs } }
-  })
-
-  // One range for each microphone makes sure that it has a permitted channel.
-  permitted = mics.map(mic => {
-    first = mic.tuning.runs[0].first
-    Span { low: first - 10_000 * rng.below(20), high: first + 10_000 * rng.below(100) }
-  })
-
-  scenes = List.filled_by(rng.between(1, 5), id => {
-    var live: List<Size> = List.filled_by(mics.size, mic => mic)
-    share = pick(edit rng, [0.2, 0.6, 0.9])
-    live.retain(_ => rng.chance(share))
-    rng.shuffle(edit live)
-    Scene { name: titles[id], live }
-  })
-
-  var distances = Distances { by_mix: [0; 7] }
-  for at in 0..7 {
-    distances.by_mix[at] = pick(edit rng, [defaults[at], defaults[at], 0, 12_500, 200_001])
-  }
-
-  Show { permitted, mics, scenes, distances }
-}
-
-// Each scene draws on every second microphone, so that there are several groups on the same bands.
-pub fn divided_show(seed: Int) -> Show {
-  var drawn = theater_show(seed)
-  for at in 0..drawn.scenes.size { drawn.scenes[at].live.retain(mic => mic % 2 == at % 2) }
-  drawn
-}
+pub const default_distances: [Int; 7] = [350_000, 100_000, 50_000, 50_000, 50_000, 50_000, 50_000]
 
 // Writes a show's file, with its spelling and the order of its lines chosen by `seed`.
 pub fn typed(show: Show, seed: Int) -> Text {
@@ -174,7 +111,7 @@ fn Typist.scene_line(edit self, scene: Scene, mics: [Mic]) -> Text {
 fn Typist.distance_lines(edit self, distances: Distances) -> List<Text> {
   var lines = List<Text>()
   for at, distance in distances.by_mix {
-    if distance == defaults[at] and @rng.chance(0.7) { continue }
+    if distance == default_distances[at] and @rng.chance(0.7) { continue }
     formula = @any_case(formulas[at].replace("-", @one_of(["-", " - "])))
     lines.push(@line("distance", formula, [@with_unit(distance)]))
   }
