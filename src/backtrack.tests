@@ -1,13 +1,11 @@
 import ./show_file
 import ./testing/model { model_channels, model_clashes, model_has_clean_plan }
-import ./testing/shows { small_show }
+import ./testing/shows { finale_of, small_show }
 
 // With only the third order checked, and a channel at each MHz, a clean plan is a Golomb ruler.
 fn search_ruler(marks: Size, length: Int, work_limit: Int = 100_000_000) -> Outcome {
-  names = List.filled_by(marks, mic => "M{mic}")
-  mics = names.map(name => "mic {name}: 600 to 700 step 1 MHz").join("\n")
-  scene = "scene All: {names.join(", ")}"
-  text = "permit: 600 to {600 + length}\n{mics}\n{scene}\ndistance 3a-2b: 0 kHz"
+  finale = finale_of(marks, "600 to 700 step 1 MHz")
+  text = "permit: 600 to {600 + length}\n{finale}\ndistance 3a-2b: 0 kHz"
   var solver = Solver(show_file.parse(text))
   search(edit solver, work_limit)
 }

@@ -7,8 +7,8 @@ import ./testing/model {
   model_leaves_kept_alone, model_plans, model_retunes, model_unstuck_clashes, with_only,
 }
 import ./testing/shows {
-  Spacing, divided_show, small_show, theater_show, tightly_packed_show, with_keeps, with_stuck_pair,
-  with_today,
+  Spacing, divided_show, finale_of, small_show, theater_show, tightly_packed_show, with_keeps,
+  with_stuck_pair, with_today,
 }
 
 const even_trio = "permit: 600 to 700\nmic A: 606\nmic B: 607\nmic C: 608\n"
@@ -46,9 +46,9 @@ test "whatever the effort, a scene with no room for two or three has no clean pl
 }
 
 test "a range that two permits cover is searched once" {
-  mics = ["A", "B", "C", "D", "E"].map(name => "mic {name}: 600 to 700 step 1 MHz").join("\n")
+  finale = finale_of(5, "600 to 700 step 1 MHz")
   second = each("", "permit Venue: 600 to 610")
-  crowded = show_file.parse("permit: 600 to 610\n{second}\n{mics}\nscene All: A, B, C, D, E")
+  crowded = show_file.parse("permit: 600 to 610\n{second}\n{finale}")
   expect make(crowded, 5_000_000, 0).verdict == :impossible
 }
 
@@ -326,13 +326,6 @@ const kept_pair = """
   """
 
 const one_channel_pair = "permit: 173.8 to 175\nmic Ann: 174.1\nmic Bo: 174.4\nscene Duet: Ann, Bo"
-
-// The Finale's line comes last, so that more names can follow.
-fn finale_of(count: Size) -> Text {
-  names = List.filled_by(count, at => "M{at + 1}")
-  mics = names.map(name => "mic {name}: 606 to 630 step 25 kHz").join("\n")
-  "{mics}\nscene Finale: {names.join(", ")}"
-}
 
 test "eight that just fit have no direct clash beside a pair that's stuck with one" {
   (guests, pair) = (each("", ", Ann, Bo"), each(kept_pair, one_channel_pair))

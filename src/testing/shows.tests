@@ -129,6 +129,14 @@ pub fn tightly_packed_show(seed: Int) -> Show {
   Show { permitted: [band], mics, scenes, distances: Distances.usual() }
 }
 
+// Writes the lines for M1, M2 and so on, and a scene that has them all. The scene's line comes
+// last, so that more names can follow.
+pub fn finale_of(count: Size, tuning: Str = "606 to 630 step 25 kHz") -> Text {
+  names = List.filled_by(count, at => "M{at + 1}")
+  mics = names.map(name => "mic {name}: {tuning}").join("\n")
+  "{mics}\nscene Finale: {names.join(", ")}"
+}
+
 pub fn random_settings(show: Show, seed: Int) -> List<Hz> {
   var rng = random.stream(seed, 1)
   List.filled_by(
