@@ -56,69 +56,28 @@ test "no spare gets a note if the direct distance is off" {
   expect text.count("610.000") == 2 and not text.contains("Note")
 }
 
-fn hertz_in(text: Str) -> Int {
-  frequency.read(text.trim_chars(ascii_set("()"))) else panic("expected a frequency")
-}
-
-// Works out an equation from its text alone, as a reader with a calculator would.
-fn value_of(terms: Str) -> Int {
-  var total = 0, factor = 1
-  for word in terms.words() {
-    if word == "-" { factor = -1 }
-    if word.to_int() is some(times) { factor *= times }
-    if word.starts_with("(") { (total, factor) = (total + factor * hertz_in(word), 1) }
-  }
-
-  total
-}
-
-test "every clash is printed, with sums that add up" (seed: Int) {
-  small = small_show(seed)
-  made = plan.make(small, 0, 3)
-  lines = write(small, made).lines().filter(line => line.starts_with("  ")).map(line => copy line)
-  expect lines.size == 2 * Set.of(made.clashes.flat_map(in_scene => copy in_scene)).size
-
-  for pair in lines.chunks(2) {
-    (terms, total) = pair[0].cut_text(" = ")
-    if total is some(printed) { expect value_of(terms) == hertz_in(printed) }
-    ["is", gap, "kHz", "from", _, victim, "and", "needs", needed, ..] = pair[1].words()
-        .list() else {
-      panic("expected a victim")
-    }
-
-    expect (value_of(terms) - hertz_in(victim)).abs() == hertz_in("{gap} kHz")
-    expect hertz_in("{gap} kHz") < hertz_in("{needed} kHz")
-  }
-}
-
-test "the page is the plan's, and is true of the show" (seed: Int, work: u16) {
-  drawn = each(small_show(seed), theater_show(seed))
+// Expects the page to be true of the show, and to say just what its plan does.
+fn check_page(drawn: Show, work: Size) {
   made = plan.make(drawn, work, 3)
   page = checked_page(drawn, write(drawn, made))
   expect page.settings == made.settings and page.spares == made.spares
-  expect page.headline.contains("no clean plan exists") == (made.verdict is :impossible)
-}
-
-test "so is a page with retunes" (seed: Int, work: u16) {
-  drawn = with_today(each(small_show(seed), theater_show(seed)), seed)
-  made = plan.make(drawn, work, 3)
-  page = checked_page(drawn, write(drawn, made))
-  expect page.settings == made.settings and page.spares == made.spares
-  expect page.says_fewest == (made.has_fewest_retunes and drawn.has_today())
-}
-
-test "so is a page with kept microphones, which hides none of their clashes" (
-  seed: Int,
-  work: u16,
-) {
-  drawn = with_keeps(each(small_show(seed), theater_show(seed)), seed)
-  made = plan.make(drawn, work, 3)
-  page = checked_page(drawn, write(drawn, made))
-  expect page.settings == made.settings and page.spares == made.spares
+  expect page.clashes.size == Set.of(made.clashes.flat_map(in_scene => copy in_scene)).size
   expect page.headline.contains("no clean plan exists") == (made.verdict is :impossible)
   expect page.headline.contains("kept") == (made.verdict is :impossible_as_kept)
   expect page.says_fewest == (made.has_fewest_retunes and drawn.has_today())
   expect page.says_fewest_as_kept == (made.has_fewest_as_kept and drawn.has_today())
+}
+
+test "a page is true of its show and plan, with or without retunes and kept packs" (
+  seed: Int,
+  work: u16,
+) {
+  plain = each(small_show(seed), theater_show(seed))
+  check_page(each(plain, with_today(plain, seed), with_keeps(plain, seed)), work)
+}
+
+test "at no effort, every clash is still printed, with sums that add up" (seed: Int) {
+  check_page(small_show(seed), 0)
 }
 
 test "lists those that are retuned or new, in the show's order and spelling" {
