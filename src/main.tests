@@ -1198,7 +1198,8 @@ test "a clash between kept packs brings on no other" with scenarios {
   })
 }
 
-test "nor does one between packs with one channel each, in their own scene" with scenarios {
+test "a clash between one-channel packs brings on no other, even in their own scene"
+    with scenarios {
   with_tool(() => {
     input = """
       permit: 606.000 to 614.000

@@ -77,7 +77,7 @@ test "a page that has lost a part that it needs is refused" {
   expect parse(parts.join("\n\n")) fails Mistake { line: none, .. }
 }
 
-test "so is anything more or less than one page" {
+test "anything more or less than one page is refused" {
   page = duet_page()
   text = each("", duet, page + page, "{page}\n{page}", "Monday\n{page}", "{page}\nThe end")
   expect parse(text) fails Mistake { line: none, .. }

@@ -115,7 +115,10 @@ test "the default effort finds a small show's fewest retunes, and says so" (seed
   }
 }
 
-test "so does any effort, if only one microphone has to be set" (seed: Int, place: Size) {
+test "any effort finds the fewest retunes if only one microphone has to be set" (
+  seed: Int,
+  place: Size,
+) {
   var drawn = each(small_show(seed), theater_show(seed))
   first = make(drawn, 20_000, 0)
   if first.verdict is not :clean { return }

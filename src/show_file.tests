@@ -45,12 +45,12 @@ test "a show reads back the same, however it's typed" (seed: Int, spelling: Int)
   expect parse(typed(meant, spelling)) == meant
 }
 
-test "so do today's settings" (seed: Int, spelling: Int) {
+test "today's settings read back the same, however they're typed" (seed: Int, spelling: Int) {
   meant = with_today(theater_show(seed), seed)
   expect parse(typed(meant, spelling)) == meant
 }
 
-test "so do the microphones that are kept" (seed: Int, spelling: Int) {
+test "the kept microphones read back the same, however they're typed" (seed: Int, spelling: Int) {
   meant = with_keeps(theater_show(seed), seed)
   read = parse(typed(meant, spelling))
   check_keeps(read)
