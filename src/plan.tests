@@ -13,7 +13,37 @@ import ./testing/shows {
 
 const even_trio = "permit: 600 to 700\nmic A: 606\nmic B: 607\nmic C: 608\n"
 
+const kept_pair = """
+  permit: 173.8 to 175
+  mic Ann: 174.1, 175
+  mic Bo: 174.4, 175
+  now Ann: 174.1
+  now Bo: 174.4
+  keep: Ann, Bo
+  scene Duet: Ann, Bo
+  """
+
+const one_channel_pair = "permit: 173.8 to 175\nmic Ann: 174.1\nmic Bo: 174.4\nscene Duet: Ann, Bo"
+
+// Each pair clashes today, and one retune mends it. In a plan from scratch, both would move.
+// The host makes them all one group.
+fn clashing_pairs(count: Size) -> Text {
+  pairs = List.filled_by(count, id => {
+    mics = "mic A{id}: 601, 605, 609\nmic B{id}: 605, 609, 601"
+    scenes = "scene S{id}: A{id}, B{id}\nscene T{id}: A{id}, Host"
+    "{mics}\n{scenes}\nnow A{id}: 609\nnow B{id}: 609"
+  })
+
+  "permit: 600 to 700\n{pairs.join("\n")}\nmic Host: 650"
+}
+
 fn verdict_for(text: Str) -> Verdict { make(show_file.parse(text), 100_000, 3).verdict }
+
+fn has_direct_clash(show: Show, work: Size) -> Bool {
+  make(show, work, 0).clashes.any(in_scene => in_scene.any(clash => clash.mix is :direct))
+}
+
+// Verdicts
 
 test "three microphones that meet only in pairs don't clash" {
   expect verdict_for("{even_trio}scene 1: A, B\nscene 2: B, C\nscene 3: A, C") == :clean
@@ -45,6 +75,8 @@ test "whatever the effort, a scene with no room for two or three has no clean pl
   if verdict is :impossible { expect not model_has_clean_plan(small) }
 }
 
+// Permits
+
 test "a range that two permits cover is searched once" {
   finale = finale_of(5, "600 to 700 step 1 MHz")
   second = each("", "permit Venue: 600 to 610")
@@ -70,9 +102,7 @@ test "the plan is the same however the permits are ordered, cut or repeated" (
   expect make(Show { ..small, permitted }, work, 3) == make(small, work, 3)
 }
 
-fn has_direct_clash(show: Show, work: Size) -> Bool {
-  make(show, work, 0).clashes.any(in_scene => in_scene.any(clash => clash.mix is :direct))
-}
+// Harm
 
 test "five borrowed units that can be kept apart are" {
   borrowed = show_file.parse("""
@@ -97,6 +127,54 @@ test "a small show gets no direct clash if it can do without" (seed: Int) {
 test "a low effort still avoids a direct clash" {
   expect not has_direct_clash(tightly_packed_show(each(-25, 513)), each(0, 200_000))
 }
+
+test "two slight direct clashes are less harm than one bad one" {
+  trio = show_file.parse("""
+    permit: 600 to 700
+    mic A: 606
+    mic B: 606.6
+    mic X: 606, 606.3
+    scene One: A, X
+    scene Two: B, X
+    now A: 606
+    now B: 606.6
+    now X: 606
+    """)
+
+  expect make(trio, each(0, 100_000), 0).settings[2] == 606_300_000
+}
+
+test "a plan that's given back never gets more harmful" (seed: Int, work: u16) {
+  var drawn = each(small_show(seed), theater_show(seed))
+  first = make(drawn, work, 0).settings
+  for mic, setting in first { drawn.mics[mic].today = setting }
+  expect model_harm(drawn, make(drawn, work, 0).settings) <= model_harm(drawn, first)
+}
+
+test "with no clean plan, several move at once to lessen the harm, and the rest stay" {
+  stuck = show_file.parse("""
+    {clashing_pairs(2)}
+    mic X: 620
+    mic Y: 620.1
+    mic P: 630
+    mic Q: 630, 631
+    mic R: 631, 632
+    scene Hopeless: X, Y
+    scene One: P, Q
+    scene Two: Q, R
+    now X: 620
+    now Y: 620.1
+    now P: 630
+    now Q: 630
+    now R: 631
+    """)
+
+  plan = make(stuck, 200_000, 0)
+  expect plan.verdict is :impossible
+  expect model_harm(stuck, plan.settings) == (2, 1) and model_retunes(stuck, plan.settings) == 4
+}
+
+// Retunes
 
 test "whatever the effort, retunes are only called the fewest if they are" (seed: Int, work: u8) {
   small = with_today(small_show(seed), seed)
@@ -142,20 +220,11 @@ test "any effort finds the fewest retunes if only one microphone has to be set" 
   expect plan.has_fewest_retunes and model_retunes(drawn, plan.settings) == 0
 }
 
-test "one that's set anyway gets a channel of its own" {
-  solos = show_file.parse("""
-    permit: 600 to 700
-    mic A: 606, 620
-    mic B: 606, 607
-    mic C: 606, 608
-    scene 1: A
-    scene 2: B
-    scene 3: C
-    now A: 606
-    now B: 599
-    """)
-
-  expect make(solos, 100_000, 0).settings == [606_000_000, 607_000_000, 608_000_000]
+test "too many retunes to try them all are still kept few, and not called the fewest" {
+  pairs = show_file.parse(clashing_pairs(20))
+  plan = make(pairs, each(0, 200_000), 0)
+  expect plan.verdict is :clean and not plan.has_fewest_retunes
+  expect model_retunes(pairs, plan.settings) == 20
 }
 
 test "today's settings never make a plan worse, and no retune is needless" (seed: Int, work: u16) {
@@ -181,70 +250,7 @@ test "today's settings never make a plan worse, and no retune is needless" (seed
   }
 }
 
-test "a plan that's given back never gets more harmful" (seed: Int, work: u16) {
-  var drawn = each(small_show(seed), theater_show(seed))
-  first = make(drawn, work, 0).settings
-  for mic, setting in first { drawn.mics[mic].today = setting }
-  expect model_harm(drawn, make(drawn, work, 0).settings) <= model_harm(drawn, first)
-}
-
-test "two slight direct clashes are less harm than one bad one" {
-  trio = show_file.parse("""
-    permit: 600 to 700
-    mic A: 606
-    mic B: 606.6
-    mic X: 606, 606.3
-    scene One: A, X
-    scene Two: B, X
-    now A: 606
-    now B: 606.6
-    now X: 606
-    """)
-
-  expect make(trio, each(0, 100_000), 0).settings[2] == 606_300_000
-}
-
-// Each pair clashes today, and one retune mends it. In a plan from scratch, both would move.
-// The host makes them all one group.
-fn clashing_pairs(count: Size) -> Text {
-  pairs = List.filled_by(count, id => {
-    mics = "mic A{id}: 601, 605, 609\nmic B{id}: 605, 609, 601"
-    scenes = "scene S{id}: A{id}, B{id}\nscene T{id}: A{id}, Host"
-    "{mics}\n{scenes}\nnow A{id}: 609\nnow B{id}: 609"
-  })
-
-  "permit: 600 to 700\n{pairs.join("\n")}\nmic Host: 650"
-}
-
-test "too many retunes to try them all are still kept few, and not called the fewest" {
-  pairs = show_file.parse(clashing_pairs(20))
-  plan = make(pairs, each(0, 200_000), 0)
-  expect plan.verdict is :clean and not plan.has_fewest_retunes
-  expect model_retunes(pairs, plan.settings) == 20
-}
-
-test "with no clean plan, several move at once to lessen the harm, and the rest stay" {
-  stuck = show_file.parse("""
-    {clashing_pairs(2)}
-    mic X: 620
-    mic Y: 620.1
-    mic P: 630
-    mic Q: 630, 631
-    mic R: 631, 632
-    scene Hopeless: X, Y
-    scene One: P, Q
-    scene Two: Q, R
-    now X: 620
-    now Y: 620.1
-    now P: 630
-    now Q: 630
-    now R: 631
-    """)
-
-  plan = make(stuck, 200_000, 0)
-  expect plan.verdict is :impossible
-  expect model_harm(stuck, plan.settings) == (2, 1) and model_retunes(stuck, plan.settings) == 4
-}
+// Kept microphones
 
 test "whatever the effort, kept microphones stay, and what's said of other plans is true" (
   seed: Int,
@@ -318,17 +324,7 @@ test "keeping a pack is never more harmful than giving it only that channel" (
     <= model_harm(narrowed, make(narrowed, work, 0).settings)
 }
 
-const kept_pair = """
-  permit: 173.8 to 175
-  mic Ann: 174.1, 175
-  mic Bo: 174.4, 175
-  now Ann: 174.1
-  now Bo: 174.4
-  keep: Ann, Bo
-  scene Duet: Ann, Bo
-  """
-
-const one_channel_pair = "permit: 173.8 to 175\nmic Ann: 174.1\nmic Bo: 174.4\nscene Duet: Ann, Bo"
+// Clashes among packs that can't move
 
 test "eight that just fit have no direct clash beside a pair that's stuck with one" {
   (guests, pair) = (each("", ", Ann, Bo"), each(kept_pair, one_channel_pair))
@@ -372,6 +368,8 @@ test "a small show gets only the clashes that it's stuck with if it can, by the 
   expect model_harm(small, found) == model_harm(small, best)
   expect model_retunes(small, found) == model_retunes(small, best)
 }
+
+// Groups
 
 test "packs that are idle, or only have solos, don't cost the others their clean plan" {
   var text = """
@@ -418,6 +416,24 @@ test "each group comes out as well as in a show of its own" (seed: Int, work: u1
   }
 
   if are_all_fewest { expect whole.has_fewest_retunes }
+}
+
+// Shared channels
+
+test "one that's set anyway gets a channel of its own" {
+  solos = show_file.parse("""
+    permit: 600 to 700
+    mic A: 606, 620
+    mic B: 606, 607
+    mic C: 606, 608
+    scene 1: A
+    scene 2: B
+    scene 3: C
+    now A: 606
+    now B: 599
+    """)
+
+  expect make(solos, 100_000, 0).settings == [606_000_000, 607_000_000, 608_000_000]
 }
 
 test "a clean plan shares a channel only if there's no free one, even across groups" (seed: Int) {
