@@ -8,6 +8,8 @@ import ./testing/typist { typed }
 pub fn with_tool(scene: fn()) { scenarios.run(main, autostart: false, scene) }
 
 const example: [u8] = embed "../examples/musical.show"
+const first_show: [u8] = embed "../examples/first.show"
+const readme: [u8] = embed "../README.md"
 
 test "--help shows a keep line" with scenarios {
   with_tool(() => {
@@ -36,6 +38,16 @@ test "the example gets a clean plan, 100 kHz inside what's permitted" with scena
     for channel in page.settings + page.spares.flat_map(offered => copy offered) {
       expect permitted.any(((low, high)) => 1000 * (low + 100) <= channel <= 1000 * (high - 100))
     }
+  })
+}
+
+test "README.md has the first show and the whole page that it gets" with scenarios {
+  with_tool(() => {
+    write_file("first.show", first_show)
+    outcome = run_command("first.show")
+    unindented = readme.utf8_lossy().replace("\n    ", "\n")
+    expect outcome.exit_code == 0
+    expect unindented.contains(first_show.utf8_lossy()) and unindented.contains(outcome.stdout)
   })
 }
 
