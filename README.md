@@ -71,8 +71,9 @@ Either way you get the least harmful plan that it found, with each clash listed 
 
 Switching off any one of those microphones in those scenes removes that clash.
 
-Microphones that are never live together may share a channel. So the page has a note for each such
-setting, and for each spare, that's less than the direct distance from another microphone's setting:
+Microphones that are never live together may share a channel, which means that they're closer than the
+direct distance, 350 kHz by default. The page has a note wherever settings share one, and for each spare
+that shares one with another microphone's setting:
 
     Note: Ann's spare 864.900 takes turns on a channel with Bo, Cas. Switch one off before the other goes on.
 
